@@ -1,0 +1,2 @@
+# Label Formula Lookup Wire
+A TCP server that gives ingredient nutrition facts in binary records. PROTOCOL.md has the layouts.

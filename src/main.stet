@@ -1,0 +1,31 @@
+// labelwire --listen HOST:PORT --facts FILE
+//
+// Serves the nutrition facts in FILE, in the binary records that PROTOCOL.md describes.
+
+import cli
+import io
+import net
+import tasks
+import server/listener
+import ./facts_file
+import ./talk
+
+data Options is cli.Cli {
+  listen: net.Address,  // where clients connect
+  facts: cli.File,      // the CSV file of ingredients
+}
+
+// The exit code is 2 for a bad option, and 1 for any other failure.
+fn main() {
+  Options { listen: address, facts } = cli.read<Options>("labelwire")
+  known = facts_file.parse(io.read_text(facts.path()))
+  has_listened = listener.serve(
+    address.host,
+    address.port,
+    talk.options,
+    port => Console.line("listening on {address.line_with_port(port)}"),
+    connection => talk.handle_connection(edit connection, known),
+    talk.send_goodbye,
+  )
+  if not has_listened { tasks.quit(1) }
+}

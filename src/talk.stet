@@ -1,0 +1,46 @@
+// Handles one connection: it reads each request whole, and only then works out the reply.
+import net
+import tasks
+import server/listener
+import ./catalog { Catalog }
+import ./frames { Frame }
+import ./replies
+import ./requests
+
+pub const options: listener.Options = listener.Options {
+  shutdown_timeout: 4s,
+  files_per_connection: 0,
+  memory_per_connection: 1 << 20,
+  limits: tasks.Limits { cpu: :per_slice(10s), memory: 16 << 20 },
+}
+
+pub fn handle_connection(edit connection: listener.Connection, known: Catalog) {
+  loop {
+    connection.mark_idle()  // A shutdown doesn't wait for a connection that is between requests.
+
+    // Another protocol gets no reply. The listener itself drops an HTTP request that arrives whole,
+    // so a reply here would go only to one that arrived in pieces.
+    request = frames.read(edit connection) else return
+    connection.send(answer(known, request).bytes())
+  }
+}
+
+// The reply depends on nothing but the catalog and the request's bytes.
+fn answer(known: Catalog, frame: Frame) -> Frame uses nothing {
+  request = requests.decode(frame) catch reason { return replies.rejected(reason) }
+  match request {
+    :lookup(id) => {
+      found = known.ingredients.get(id) else return replies.rejected(:no_such_ingredient, [id])
+      replies.ingredient(id, found)
+    }
+  }
+}
+
+// The listener calls this whenever a connection ends, unless handle_connection returned normally.
+pub fn send_goodbye(socket: net.Conn, reason: listener.EndReason) {
+  match reason {
+    :full => _ = Net.write(socket, replies.rejected(:busy).bytes())
+    :too_long => _ = Net.write(socket, replies.rejected(:too_long).bytes())
+    :draining | :idle | :stopped(_) | :closed | :aborted => {}
+  }
+}
