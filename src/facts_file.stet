@@ -1,12 +1,24 @@
 // Reads the operator's CSV file, which README.md describes. Any mistake rejects the whole file.
 import csv
-import ./catalog { Catalog, Ingredient, IngredientId, Name }
+import ./catalog { Amount, Catalog, Fact, Ingredient, IngredientId, Name, Value, Weights }
+import ./units { Millionths, NutrientUnit, Quantity }
 
-table Problem    | advice: Literal {
-  missing_column | "the file needs this column"
-  bad_id         | "an id is a whole number from 0 to 4294967295"
-  repeated_id    | "an earlier row has this id"
-  bad_name       | "a name has 1 to 255 bytes"
+// Every other column is a nutrient.
+const fixed_columns: [Str] = ["id", "name", "basis", "serving_g", "density_g_per_ml"]
+
+table Problem        | advice: Literal {
+  missing_column     | "the file needs this column"
+  bad_heading        | "a nutrient's heading is its name and its unit, as in: sodium (mg)"
+  repeated_nutrient  | "an earlier column has this nutrient"
+  too_many_nutrients | "a file has at most 1000 nutrients"
+  bad_id             | "an id is a whole number from 0 to 4294967295"
+  repeated_id        | "an earlier row has this id"
+  bad_name           | "a name has 1 to 255 bytes"
+  bad_basis          | "a basis is an amount of food, such as 100 g, 100 ml or 1 serving"
+  bad_number         | "a number is from 0.000001 to 1000000000, with at most six decimal places"
+  bad_value          | "write unknown, or a value such as: zero, 12, 12 mg, or 12 mg per 1 serving"
+  wrong_unit         | "the unit has to convert to the one in the column's heading"
+  unverified_zero    | "write zero if this was verified, or unknown if it wasn't"
 }
 
 pub data Mistake { line: Int, column: Text, problem: Problem }
@@ -15,22 +27,67 @@ pub Mistake is Shown {
   fn text(self) -> LogLine { "line {@line}, column {@column}: {@problem.advice}" }
 }
 
+data NutrientColumn { heading: Text, name: Name, unit: NutrientUnit }
+
 pub fn parse(text: Str) -> Catalog {
   var rows = csv.named_reader(text, ',')
-  for column in ["id", "name"] {
-    if not rows.names.has(column) { fail Mistake { line: 1, column, problem: :missing_column } }
-  }
-
-  var known = Catalog.new()
+  columns = nutrient_columns(rows.names)
+  var known = Catalog.new(columns.map(column => column.name))
   while rows.next() {
-    id = read_cell(rows, "id", parse_id)
-    ingredient = Ingredient { name: read_cell(rows, "name", parse_name) }
-    if not known.add(id, ingredient) {
+    if not known.add(read_cell(rows, "id", parse_id), read_ingredient(rows, columns)) {
       fail Mistake { line: rows.line, column: "id", problem: :repeated_id }
     }
   }
 
   known
+}
+
+fn nutrient_columns(headings: [Text]) -> List<NutrientColumn> {
+  for column in fixed_columns {
+    if not headings.has(column) { fail Mistake { line: 1, column, problem: :missing_column } }
+  }
+
+  var columns = List<NutrientColumn>()
+  for heading in headings {
+    if fixed_columns.has(heading) { continue }
+    column = parse_heading(heading)
+      else fail Mistake { line: 1, column: heading, problem: :bad_heading }
+    if columns.any(earlier => earlier.name == column.name) {
+      fail Mistake { line: 1, column: heading, problem: :repeated_nutrient }
+    }
+
+    if columns.size == catalog.max_nutrients {
+      fail Mistake { line: 1, column: heading, problem: :too_many_nutrients }
+    }
+
+    columns.push(column)
+  }
+
+  columns
+}
+
+// Reads a heading such as "sodium (mg)".
+fn parse_heading(heading: Str) -> NutrientColumn? {
+  (name, symbol) = (try heading.trim().strip_suffix(")")).cut_last('(')
+  NutrientColumn {
+    heading,
+    name: try Name.of(name.trim()),
+    unit: try NutrientUnit.of(try units.from_symbol(try symbol)),
+  }
+}
+
+fn read_ingredient(row: csv.Reader, columns: [NutrientColumn]) -> Ingredient {
+  basis = read_cell(row, "basis", parse_basis)
+  Ingredient {
+    name: read_cell(row, "name", parse_name),
+    weights: Weights {
+      serving: read_cell(row, "serving_g", parse_weight),
+      density: read_cell(row, "density_g_per_ml", parse_weight),
+    },
+    facts: columns.map(column => {
+      read_cell(row, column.heading, cell => parse_fact(cell, column.unit, basis))
+    }),
+  }
 }
 
 // Parses one cell of the current row, and adds its place in the file to any problem.
@@ -44,3 +101,44 @@ fn parse_id(cell: Str) -> IngredientId {
 }
 
 fn parse_name(cell: Str) -> Name { Name.of(cell) else fail Problem.bad_name }
+
+fn parse_basis(text: Str) -> Quantity { units.parse_quantity(text) else fail Problem.bad_basis }
+
+fn is_unknown(cell: Str) -> Bool { cell == "" or cell == "unknown" }
+
+fn parse_weight(cell: Str) -> Millionths? {
+  if is_unknown(cell) { return none }
+  some(units.parse_number(cell) else fail Problem.bad_number)
+}
+
+// A cell has its column's unit and its row's basis, unless it gives its own.
+fn parse_fact(cell: Str, column_unit: NutrientUnit, row_basis: Quantity) -> Fact {
+  if is_unknown(cell) { return :unknown }
+  (value, own_basis) = cell.cut_text(" per ")
+  (amount, unit) = match value.words().list() {
+    [number] => (parse_amount(number), column_unit)
+    [number, symbol] => (parse_amount(number), parse_unit(symbol, column_unit))
+    else => fail Problem.bad_value
+  }
+
+  basis = if own_basis is some(text) { parse_basis(text) } else { row_basis }
+  :known(Value { amount, unit, basis })
+}
+
+fn parse_amount(word: Str) -> Amount {
+  if word == "zero" { return :verified_zero }
+  if units.parse_number(word) is some(number) { return :measured(number) }
+
+  // Exports often write 0 for a value that nobody measured, so the operator has to say which it is.
+  fail match word.to_float() {
+    some(number) if number == 0.0 => Problem.unverified_zero
+    some(_) => Problem.bad_number
+    none => Problem.bad_value
+  }
+}
+
+fn parse_unit(symbol: Str, column_unit: NutrientUnit) -> NutrientUnit {
+  unit = units.from_symbol(symbol) else fail Problem.wrong_unit
+  if unit.dimension != column_unit.dimension { fail Problem.wrong_unit }
+  unit
+}

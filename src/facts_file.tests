@@ -1,20 +1,103 @@
-test "ingredients are read by their columns' names" {
-  known = parse("name,id\n\"Flour, white\", 7\n")
-  expect known.ingredients.get(7)?.name == "Flour, white"
+const header = "id,name,basis,serving_g,density_g_per_ml"
+const hundred_grams = Quantity { amount: 100_000_000, unit: :gram }
+
+fn sodium(cell: Str) -> Fact {
+  known = parse("{header},sodium (mg)\n1,Salt,100 g,,,{cell}\n")
+  (known.ingredients.get(1) else panic("it was just read")).facts[0]
 }
 
-test "a mistake is reported with its line and column" {
-  expect parse("id\n1\n") fails Mistake { line: 1, column: "name", problem: :missing_column }
-  expect parse("id,name\n1,a\n1,b\n") fails Mistake { line: 3, column: "id", problem: :repeated_id }
-  expect parse("id,name\n{each("", "-1", "x", "4294967296")},a\n") fails Mistake {
+test "ingredients are read by their columns' names" {
+  known = parse("""
+    name,fat (total) (g),id,density_g_per_ml,serving_g,basis
+    "Flour, white",1.5, 7,unknown,30,100 g
+    """)
+  expect known.nutrients == ["fat (total)"]
+  expect known.ingredients.get(7) == Ingredient {
+    name: "Flour, white",
+    weights: Weights { serving: 30_000_000, density: none },
+    facts: [:known(Value { amount: :measured(1_500_000), unit: :gram, basis: hundred_grams })],
+  }
+}
+
+test "a blank cell is unknown, and only the word zero is a verified zero" {
+  expect sodium(each("", " ", "unknown")) == :unknown
+  expect sodium("zero")
+    == :known(Value { amount: :verified_zero, unit: :milligram, basis: hundred_grams })
+  expect sodium(each("0", "0.0", "-0", "0 mg", "0 per 1 serving")) fails Mistake {
+    line: 2,
+    column: "sodium (mg)",
+    problem: :unverified_zero,
+  }
+}
+
+test "a cell may have its own unit and basis" {
+  serving = Quantity { amount: 1_000_000, unit: :serving }
+  expect sodium("2 g per 1 serving")
+    == :known(Value { amount: :measured(2_000_000), unit: :gram, basis: serving })
+  expect sodium("zero per 1 serving")
+    == :known(Value { amount: :verified_zero, unit: :milligram, basis: serving })
+}
+
+test "a value that can't be read exactly is a mistake" {
+  expect sodium(each("trace", "<5", "-", "n/a", "5mg", "1 mg each")) fails Mistake {
+    problem: :bad_value,
+    ..,
+  }
+
+  expect sodium(each("-1", "0.0000001", "1000000001")) fails Mistake { problem: :bad_number, .. }
+  expect sodium(each("5 kcal", "5 IU", "5 ml", "5 MG")) fails Mistake { problem: :wrong_unit, .. }
+  expect sodium(each("5 per serving", "5 per 0 g", "5 per 1 kcal")) fails Mistake {
+    problem: :bad_basis,
+    ..,
+  }
+}
+
+test "a mistake in a row is reported with its line and column" {
+  expect parse("{header}\n1,a,1 g,,\n1,b,1 g,,\n") fails Mistake {
+    line: 3,
+    column: "id",
+    problem: :repeated_id,
+  }
+
+  expect parse("{header}\n{each("", "-1", "x", "4294967296")},a,1 g,,\n") fails Mistake {
     line: 2,
     column: "id",
     problem: :bad_id,
   }
 
-  expect parse("id,name\n1,{"a".repeat(each(0, 256))}\n") fails Mistake {
+  expect parse("{header}\n1,{"a".repeat(each(0, 256))},1 g,,\n") fails Mistake {
     line: 2,
     column: "name",
     problem: :bad_name,
   }
+
+  expect parse("{header}\n1,a,,,\n") fails Mistake { line: 2, column: "basis", problem: :bad_basis }
+  expect parse("{header}\n1,a,1 g,0,\n") fails Mistake {
+    line: 2,
+    column: "serving_g",
+    problem: :bad_number,
+  }
+
+  expect parse("{header},fat (g)\n1,a,1 g,,\n") fails csv.ParseError {
+    line: 2,
+    kind: :wrong_cell_count,
+  }
+}
+
+test "a mistake in the header is reported with its column" {
+  expect parse("id\n1\n") fails Mistake { line: 1, column: "name", problem: :missing_column }
+  expect parse("{header},{each("fat", "(g)", "fat (ml)", "fat g)", "")}\n") fails Mistake {
+    problem: :bad_heading,
+    ..,
+  }
+
+  expect parse("{header},fat (g),fat (mg)\n") fails Mistake {
+    line: 1,
+    column: "fat (mg)",
+    problem: :repeated_nutrient,
+  }
+
+  widest = header + List.filled_by(1000, i => ",n{i} (g)").join("")
+  expect parse(widest).nutrients.size == 1000
+  expect parse("{widest},fat (g)") fails Mistake { problem: :too_many_nutrients, .. }
 }

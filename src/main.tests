@@ -5,9 +5,11 @@ import tasks
 import server/scenarios { checkpoint, close, send_sigterm, start, write_bytes }
 
 const pantry = """
-  id,name
-  1,Flour
-  2,Milk
+  id,name,basis,serving_g,density_g_per_ml,energy (kcal),sodium (mg),fiber (g)
+  1,Flour,100 g,30,,364,2,2.7
+  2,Milk,100 ml,,1.03,64,0.044 g,zero
+  3,Sugar,100 g,,,387,zero,zero
+  4,Stock cube,1 serving,,,10,900,
   """
 
 const arguments: [Str] = ["--listen", "127.0.0.1:8090", "--facts", "facts.csv"]
@@ -27,18 +29,60 @@ fn frame(kind: u8, fields: [List<u8>]) -> List<u8> {
   concat([[0xf1, kind], u32(body.size).be_bytes(), body])
 }
 
-fn id(number: u32) -> List<u8> { copy number.be_bytes()[..] }
+fn id(value: u32) -> List<u8> { copy value.be_bytes()[..] }
 
-fn lookup(number: u32) -> List<u8> { frame(1, [id(number)]) }
+fn number(millionths: u64) -> List<u8> { copy millionths.be_bytes()[..] }
+
+// The units' codes.
+const mg: u8 = 2
+const g: u8 = 3
+const ml: u8 = 7
+const serving: u8 = 9
+const kcal: u8 = 10
+
+fn quantity(whole: u64, unit: u8) -> List<u8> { concat([number(whole * 1_000_000), [unit]]) }
+
+fn measured(millionths: u64, unit: u8, basis: [u8]) -> List<u8> {
+  concat([[2], number(millionths), [unit], basis])
+}
+
+fn zero(unit: u8, basis: [u8]) -> List<u8> { concat([[1], number(0), [unit], basis]) }
+
+const unknown: List<u8> = [0]
+
+fn lookup(ingredient: u32) -> List<u8> { frame(1, [id(ingredient)]) }
 
 fn error(code: u8) -> List<u8> { frame(0xff, [[code, 0]]) }
 
 // Sends bytes on the named connection, which stays open, and returns what arrives within a second.
 fn send(connection: Str, bytes: [u8]) -> List<u8> { write_bytes(connection, bytes, 1s).bytes() }
 
-test "a lookup gives the ingredient, or names the id that isn't known" with scenarios {
+test "a lookup gives each value with its unit and basis, and an unknown with no number"
+    with scenarios {
   with_server(() => {
-    expect send("a", hex("f1 01 00000004 00000001")) == frame(0x81, [id(1), name("Flour")])
+    expect send("a", hex("f1 01 00000004 00000002")) == frame(0x81, [
+      id(2) + name("Milk"),
+      unknown + measured(1_030_000, g, quantity(1, ml)),
+      hex("0003"),
+      name("energy") + measured(64_000_000, kcal, quantity(100, ml)),
+      name("sodium") + measured(44_000, g, quantity(100, ml)),
+      name("fiber") + zero(g, quantity(100, ml)),
+    ])
+    expect send("a", lookup(4)) == frame(0x81, [
+      id(4) + name("Stock cube"),
+      unknown + unknown,
+      hex("0003"),
+      name("energy") + measured(10_000_000, kcal, quantity(1, serving)),
+      name("sodium") + measured(900_000_000, mg, quantity(1, serving)),
+      name("fiber") + unknown,
+    ])
+    expect send("a", lookup(1))
+      .contains(name("Flour") + measured(30_000_000, g, quantity(1, serving)) + unknown)
+  })
+}
+
+test "a lookup names an id that isn't known" with scenarios {
+  with_server(() => {
     expect send("a", lookup(99)) == hex("f1 ff 00000006 05 01 00000063")
   })
 }

@@ -31,7 +31,7 @@ fn answer(known: Catalog, frame: Frame) -> Frame uses nothing {
   match request {
     :lookup(id) => {
       found = known.ingredients.get(id) else return replies.rejected(:no_such_ingredient, [id])
-      replies.ingredient(id, found)
+      replies.ingredient(id, found, known.nutrients)
     }
   }
 }

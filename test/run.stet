@@ -9,7 +9,7 @@ import unix
 fn main() {
   program = Env.get("PROGRAM") else panic("PROGRAM isn't set")
   port = settings.port("PORT") else panic("PORT isn't set")
-  io.save("facts.csv", "id,name\n1,Flour\n")
+  io.save("facts.csv", "id,name,basis,serving_g,density_g_per_ml\n1,Flour,100 g,,\n")
   command = exec.any_program(program, ["--listen", "127.0.0.1:{port}", "--facts", "facts.csv"])
   :started(server) = exec.start(command, exec.Start { output: :pipe, error: :inherit })
     else panic("the server didn't start")
