@@ -1,0 +1,82 @@
+const no_weights = Weights { serving: none, density: none }
+
+fn quantity(text: Str) -> Quantity { units.parse_quantity(text) else panic("not a quantity") }
+
+fn measured(used: Str, amount: Str, unit: NutrientUnit, per: Str) -> Part {
+  millionths = units.parse_number(amount) else panic("not a number")
+  fact = Fact.known(Value { amount: :measured(millionths), unit, basis: quantity(per) })
+  Part { used: quantity(used), weights: no_weights, fact }
+}
+
+fn zero(used: Str, per: Str) -> Part {
+  fact = Fact.known(Value { amount: :verified_zero, unit: :gram, basis: quantity(per) })
+  Part { used: quantity(used), weights: no_weights, fact }
+}
+
+fn unknown(used: Str) -> Part {
+  Part { used: quantity(used), weights: no_weights, fact: :unknown }
+}
+
+test "values in different units and on different bases are converted before they're added" {
+  parts = [
+    measured("0.5 kg", "2", :milligram, per: "100 g"),
+    measured("1 l", "0.044", :gram, per: "100 ml"),
+    Part {
+      ..measured("5 g", "900000", :microgram, per: "1 serving"),
+      weights: Weights { serving: 10_000_000, density: none },
+    },
+  ]
+  expect total(parts, :milligram) == :measured(900_000_000)
+  expect total(parts, :gram) == :measured(900_000)
+  expect total([measured("100 g", "1", :kilocalorie, per: "100 g")], :kilojoule)
+    == :measured(4_184_000)
+}
+
+test "verified zeros add up" {
+  none_in_it = zero("1 kg", per: "100 g")
+  expect total([none_in_it, none_in_it], :gram) == :verified_zero
+  expect total([none_in_it, measured("100 g", "3", :gram, per: "100 g")], :gram)
+    == :measured(3_000_000)
+}
+
+test "every unknown is named, however little of it is used" {
+  expect total([unknown("0.000001 mcg"), zero("1 g", per: "1 g"), unknown("1 kg")], :gram)
+    == :refused([
+      Culprit { line: 0, gaps: Gaps { value: true } },
+      Culprit { line: 2, gaps: Gaps { value: true } },
+    ])
+}
+
+test "a refusal says all that each line lacks" {
+  parts = [
+    measured("1 g", "1", :gram, per: "1 serving"),
+    zero("1 ml", per: "100 g"),
+    measured("1 ml", "1", :gram, per: "1 serving"),
+    measured("1 g", "1", :international, per: "1 g"),
+  ]
+  expect total(parts, :gram) == :refused([
+    Culprit { line: 0, gaps: Gaps { serving_weight: true } },
+    Culprit { line: 1, gaps: Gaps { density: true } },
+    Culprit { line: 2, gaps: Gaps { serving_weight: true, density: true } },
+    Culprit { line: 3, gaps: Gaps { matching_unit: true } },
+  ])
+}
+
+test "only the sum is rounded, and a trace isn't called a verified zero" {
+  third_of_a_step = measured("1 g", "0.000001", :gram, per: "3 g")
+  expect total([third_of_a_step], :gram) == :measured(0)
+  expect total([third_of_a_step, third_of_a_step], :gram) == :measured(1)
+}
+
+test "a total over a billion units is too large" {
+  most = measured("1 g", "1000000000", :gram, per: "1 g")
+  expect total([most], :gram) == :measured(units.max_millionths)
+  expect total([most, measured("1 g", "0.000001", :gram, per: "1 g")], :gram) == :too_large
+}
+
+test "the order of the lines doesn't change a total" (parts: List<Part>, unit: NutrientUnit) {
+  usable = parts.filter(part => part.gaps(unit) == Gaps {})
+  if usable.is_empty() { return }
+  expect total(usable, unit) is not :refused(_)
+  expect total(usable, unit) == total(usable.reversed(), unit)
+}
