@@ -52,13 +52,49 @@ A **fact** is one of these. Its quantity is the basis: the amount of food that i
 
 Every nutrient in the operator's file is listed, in the file's order. Nothing is converted or rounded.
 
+## Total a recipe
+    request, kind 02:  u8 count, count × (id, quantity),
+                       u8 count, count × (name of a nutrient, unit),
+                       basis
+    reply, kind 82:    u8 count, count × (name of a nutrient, result),
+                       u8 count, count × (id, name)
+
+The request lists the recipe's lines, and then the nutrients to total, each with the unit to give it in. Each list has 1 to 255 entries. An ingredient may be on several lines. A nutrient's name has to match the file's exactly, and one that isn't in the file is unknown in every ingredient.
+
+The **basis** is the amount of food that the totals describe:
+
+    00                              the whole recipe
+
+The reply has a **result** for each nutrient, in the request's order. One may be refused while the others are given.
+
+    01, number, unit, basis         a verified zero: every line's value is one
+    02, number, unit, basis         a measured total
+    03, u8 count, count × (u8 line, id, u8 gaps)
+                                    refused, with every line that's responsible
+    04                              too large: it's over a billion of that unit
+
+Lines are counted from 0, and listed in order. The reply ends with the name of each ingredient that a refusal mentions. **Gaps** has a bit for each thing that the line lacks:
+
+| Bit | The line |
+|-|-|
+| 01 | has no value for the nutrient. No other bit is then set. |
+| 02 | needs a serving weight, since just one of its quantity and its value's basis is in servings. |
+| 04 | needs a density, since just one of them is a volume. |
+| 08 | has its value in a unit that doesn't convert to the one asked for, such as kcal to g. |
+
+### Rounding
+Conversions and sums are exact. Each total is rounded once, to the nearest millionth of its unit, and a half goes up. A trace can round to 0, but its result is still 02, and never a verified zero. Rounding for a label, as the law sets it, is left to the client.
+
 ## Errors
     reply, kind FF:    u8 code, u8 count, count × id
 
 | Code | Meaning |
 |-|-|
 | 1 | The frame's kind isn't known. |
-| 2 | The body is malformed: it's cut short, or has bytes left over. |
+| 2 | The body is malformed: it's cut short, has bytes left over, or has a bad name or basis. |
 | 3 | The body is over 65,536 bytes. The connection is then closed. |
 | 4 | The server is too busy for this connection, which is then closed. This may come before any request. |
 | 5 | The ids that follow aren't in the operator's file. Only this code has any ids. |
+| 6 | A unit isn't known, or can't be used there. |
+| 7 | A number is 0, or over 10^15. |
+| 8 | The recipe has no lines, or asks for no nutrients. |

@@ -52,6 +52,26 @@ const unknown: List<u8> = [0]
 
 fn lookup(ingredient: u32) -> List<u8> { frame(1, [id(ingredient)]) }
 
+fn counted(records: [List<u8>]) -> List<u8> {
+  concat([[u8(records.size)], records.flat_map(record => record)])
+}
+
+fn line(ingredient: u32, whole: u64, unit: u8) -> List<u8> {
+  id(ingredient) + quantity(whole, unit)
+}
+
+fn want(nutrient: Str, unit: u8) -> List<u8> { concat([name(nutrient), [unit]]) }
+
+const whole_recipe: List<u8> = [0]
+
+fn total(lines: [List<u8>], wanted: [List<u8>], basis: [u8] = whole_recipe) -> List<u8> {
+  frame(2, [counted(lines), counted(wanted), copy basis])
+}
+
+fn totals(results: [List<u8>], blamed: [List<u8>] = []) -> List<u8> {
+  frame(0x82, [counted(results), counted(blamed)])
+}
+
 fn error(code: u8) -> List<u8> { frame(0xff, [[code, 0]]) }
 
 // Sends bytes on the named connection, which stays open, and returns what arrives within a second.
@@ -87,6 +107,97 @@ test "a lookup names an id that isn't known" with scenarios {
   })
 }
 
+test "a recipe is totaled in the units that were asked for" with scenarios {
+  with_server(() => {
+    lines = [line(1, 2, serving), line(2, 206, g), line(3, 50, g)]
+    expect send("a", total(lines, [want("energy", kcal), want("sodium", mg), want("fiber", g)]))
+      == totals([
+        name("energy") + measured(539_900_000, kcal, whole_recipe),  // 218.4 + 128 + 193.5
+        name("sodium") + measured(89_200_000, mg, whole_recipe),     // 1.2 + 88 + 0
+        name("fiber") + measured(1_620_000, g, whole_recipe),        // 1.62 + 0 + 0
+      ])
+    expect send("a", total(lines[1..], [want("fiber", mg)]))
+      == totals([name("fiber") + zero(mg, whole_recipe)])
+  })
+}
+
+test "an unknown refuses its own nutrient's total, and its ingredient is named once"
+    with scenarios {
+  with_server(() => {
+    lines = [line(4, 1, serving), line(1, 100, g), line(4, 2, serving)]
+    expect send("a", total(lines, [want("fiber", g), want("sodium", g)])) == totals(
+      [
+        name("fiber") + hex("03 02  00 00000004 01  02 00000004 01"),
+        name("sodium") + measured(2_702_000, g, whole_recipe),
+      ],
+      [id(4) + name("Stock cube")],
+    )
+  })
+}
+
+test "a nutrient that isn't in the file is unknown in every ingredient" with scenarios {
+  with_server(() => {
+    expect send("a", total([line(3, 1, g), line(1, 1, g)], [want("iron", mg)])) == totals(
+      [name("iron") + hex("03 02  00 00000003 01  01 00000001 01")],
+      [id(3) + name("Sugar"), id(1) + name("Flour")],
+    )
+  })
+}
+
+test "a conversion that can't be made is refused, with the reason" with scenarios {
+  with_server(() => {
+    lines = [line(2, 1, serving), line(1, 1, ml), line(4, 1, ml), line(3, 1, g)]
+    expect send("a", total(lines, [want("energy", kcal)])) == totals(
+      [name("energy") + hex("03 03  00 00000002 02  01 00000001 04  02 00000004 06")],
+      [id(2) + name("Milk"), id(1) + name("Flour"), id(4) + name("Stock cube")],
+    )
+    expect send("a", total([line(3, 1, g)], [want("energy", g)]))
+      == totals([name("energy") + hex("03 01  00 00000003 08")], [id(3) + name("Sugar")])
+  })
+}
+
+test "a total that's too large has no number" with scenarios {
+  with_server(() => {
+    expect send("a", total([line(4, 1_000_000_000, serving)], [want("energy", kcal)]))
+      == totals([name("energy") + hex("04")])
+  })
+}
+
+test "a recipe with ids that aren't known gets no totals" with scenarios {
+  with_server(() => {
+    lines = [line(9, 1, g), line(1, 1, g), line(8, 1, g), line(9, 1, g)]
+    expect send("a", total(lines, [want("energy", kcal)]))
+      == frame(0xff, [hex("05 02"), id(9), id(8)])
+  })
+}
+
+test "a recipe's units, numbers and counts are checked" with scenarios {
+  with_server(() => {
+    lines = [line(1, 1, g)]
+    wanted = [want("fiber", g)]
+    for unit in [0, kcal, 13] {
+      expect send("a", total([line(1, 1, unit)], wanted)) == error(6)
+    }
+
+    for unit in [0, ml, serving] {
+      expect send("a", total(lines, [want("fiber", unit)])) == error(6)
+    }
+
+    for amount in [u64(0), 1_000_000_000_000_001, 0xffff_ffff_ffff_ffff] {
+      expect send("a", total([concat([id(1), number(amount), [g]])], wanted)) == error(7)
+    }
+
+    expect send("a", total([], wanted)) == error(8)
+    expect send("a", total(lines, [])) == error(8)
+    expect send("a", total(lines, [want("", g)])) == error(2)
+    expect send("a", total(lines, [hex("01 ff 03")])) == error(2)
+    expect send("a", total(lines, wanted, basis: [2])) == error(2)
+
+    body = total(lines, wanted)[6..]
+    for size in 0..body.size { expect send("a", frame(2, [copy body[..size]])) == error(2) }
+  })
+}
+
 test "a bad request is rejected, and the connection carries on" with scenarios {
   with_server(() => {
     expect send("a", frame(9, [id(1)])) == error(1)
@@ -115,7 +226,14 @@ test "another protocol gets no reply, whether it arrives whole or not" with scen
 
 // Good and bad requests, of every kind.
 fn mixed_requests() -> List<List<u8>> {
-  [lookup(1), frame(9, [name(" / HTTP/1.1\r\n\r\n")]), lookup(99), frame(1, []), lookup(2)]
+  [
+    lookup(1),
+    frame(9, [name(" / HTTP/1.1\r\n\r\n")]),
+    lookup(99),
+    frame(1, []),
+    total([line(1, 2, serving), line(4, 1, serving)], [want("sodium", mg), want("fiber", g)]),
+    lookup(2),
+  ]
 }
 
 test "requests get the same replies wherever they are split" with scenarios {

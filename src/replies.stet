@@ -1,7 +1,9 @@
 // Encodes each kind of reply. PROTOCOL.md has the layouts.
 import ./catalog { Fact, Ingredient, IngredientId, Name, Value }
 import ./frames { Frame }
-import ./requests { Rejection }
+import ./recipes { Item }
+import ./requests { Rejection, TotalRequest }
+import ./totals { Culprit, Gaps, Total }
 import ./units { FoodUnit, Millionths, NutrientUnit, Quantity }
 
 // The byte that says what follows it.
@@ -9,6 +11,8 @@ table Status    | code: u8 {
   unknown       | 0
   verified_zero | 1
   measured      | 2
+  refused       | 3
+  too_large     | 4
 }
 
 pub fn rejected(reason: Rejection, ids: [IngredientId] = []) -> Frame {
@@ -30,6 +34,59 @@ pub fn ingredient(id: IngredientId, found: Ingredient, nutrients: [Name]) -> Fra
   }
 
   Frame { kind: 0x81, body }
+}
+
+// There's one result for each nutrient that the request wants.
+pub fn recipe_totals(request: TotalRequest, items: [Item], results: [Total]) -> Frame {
+  var body: List<u8> = [u8(results.size)], blamed = Map<IngredientId, Name>()
+  for at, total in results {
+    put_name(edit body, request.wanted[at].nutrient)
+    put_total(edit body, total, request.wanted[at].unit, items)
+    :refused(culprits) = total else continue
+    for culprit in culprits {
+      item = items[culprit.line]
+      if not blamed.has(item.id) { blamed[item.id] = item.ingredient.name }
+    }
+  }
+
+  // An ingredient's name is sent once, however many totals it holds up.
+  body.push(u8(blamed.size))
+  for id, name in blamed {
+    body.put_be32(id)
+    put_name(edit body, name)
+  }
+
+  Frame { kind: 0x82, body }
+}
+
+fn put_total(edit out: List<u8>, total: Total, unit: NutrientUnit, items: [Item]) {
+  match total {
+    :verified_zero => put_amount(edit out, :verified_zero, 0, unit)
+    :measured(amount) => put_amount(edit out, :measured, amount, unit)
+    :refused(culprits) => return put_refusal(edit out, culprits, items)
+    :too_large => return out.push(Status.too_large.code)
+  }
+
+  out.push(0)  // The basis is the whole recipe.
+}
+
+fn put_refusal(edit out: List<u8>, culprits: [Culprit], items: [Item]) {
+  out.push(Status.refused.code)
+  out.push(u8(culprits.size))
+  for culprit in culprits {
+    out.push(u8(culprit.line))
+    out.put_be32(items[culprit.line].id)
+    out.push(gap_bits(culprit.gaps))
+  }
+}
+
+fn gap_bits(gaps: Gaps) -> u8 {
+  var bits: u8 = 0
+  if gaps.value { bits |= 1 }
+  if gaps.serving_weight { bits |= 2 }
+  if gaps.density { bits |= 4 }
+  if gaps.matching_unit { bits |= 8 }
+  bits
 }
 
 // A serving weight or a density is sent as a fact too, so that it has its unit and basis.

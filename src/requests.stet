@@ -1,9 +1,14 @@
 // Decodes a request's frame. PROTOCOL.md has the layouts.
 import cursor
-import ./catalog { IngredientId }
+import ./catalog { IngredientId, Name }
 import ./frames { Frame }
+import ./recipes { Line }
+import ./units { FoodUnit, Millionths, NutrientUnit, Quantity, Unit }
 
-pub type Request = lookup(IngredientId)
+pub type Request = lookup(IngredientId) | total(TotalRequest)
+
+pub data TotalRequest { lines: List<Line>, wanted: List<Wanted> }
+pub data Wanted { nutrient: Name, unit: NutrientUnit }
 
 // Why a request wasn't answered.
 pub table Rejection  | code: u8 {
@@ -12,6 +17,9 @@ pub table Rejection  | code: u8 {
   too_long           | 3
   busy               | 4
   no_such_ingredient | 5
+  bad_unit           | 6
+  bad_number         | 7
+  empty              | 8
 }
 
 pub fn decode(frame: Frame) -> Request {
@@ -24,6 +32,45 @@ pub fn decode(frame: Frame) -> Request {
 fn read_request(kind: u8, edit input: cursor.Cursor) -> Request {
   match kind {
     1 => :lookup(input.be32())
+    2 => :total(read_total(edit input))
     else => fail Rejection.unknown_kind
   }
+}
+
+fn read_total(edit input: cursor.Cursor) -> TotalRequest {
+  var lines = List<Line>(), wanted = List<Wanted>()
+  for _ in 0..read_count(edit input) {
+    id = input.be32()
+    lines.push(Line { id, used: read_quantity(edit input) })
+  }
+
+  for _ in 0..read_count(edit input) {
+    nutrient = Name.of(read_text(edit input)) else fail Rejection.malformed
+    unit = NutrientUnit.of(read_unit(edit input)) else fail Rejection.bad_unit
+    wanted.push(Wanted { nutrient, unit })
+  }
+
+  if input.u8() != 0 { fail Rejection.malformed }
+  TotalRequest { lines, wanted }
+}
+
+// A recipe with no lines would total to zero, which nobody has verified.
+fn read_count(edit input: cursor.Cursor) -> Int {
+  count = input.u8()
+  if count == 0 { fail Rejection.empty }
+  count
+}
+
+fn read_text(edit input: cursor.Cursor) -> Text {
+  size = input.u8()
+  copy (input.bytes(size).utf8() else fail Rejection.malformed)
+}
+
+fn read_quantity(edit input: cursor.Cursor) -> Quantity {
+  amount = Millionths.of(input.be64()) else fail Rejection.bad_number
+  Quantity { amount, unit: FoodUnit.of(read_unit(edit input)) else fail Rejection.bad_unit }
+}
+
+fn read_unit(edit input: cursor.Cursor) -> Unit {
+  units.from_code(input.u8()) else fail Rejection.bad_unit
 }

@@ -4,6 +4,7 @@ import tasks
 import server/listener
 import ./catalog { Catalog }
 import ./frames { Frame }
+import ./recipes
 import ./replies
 import ./requests
 
@@ -32,6 +33,15 @@ fn answer(known: Catalog, frame: Frame) -> Frame uses nothing {
     :lookup(id) => {
       found = known.ingredients.get(id) else return replies.rejected(:no_such_ingredient, [id])
       replies.ingredient(id, found, known.nutrients)
+    }
+    :total(recipe) => {
+      items = recipes.resolve(known, recipe.lines) catch missing {
+        return replies.rejected(:no_such_ingredient, missing.ids)
+      }
+
+      results =
+        recipe.wanted.map(wanted => recipes.total(known, items, wanted.nutrient, wanted.unit))
+      replies.recipe_totals(recipe, items, results)
     }
   }
 }

@@ -34,6 +34,8 @@ pub type NutrientUnit = Unit where it.dimension is :mass | :energy | :activity
 // An amount of food, such as the basis of a value or a line of a recipe.
 pub data Quantity { amount: Millionths, unit: FoodUnit }
 
+pub fn from_code(code: u8) -> Unit? { Unit.all.first_where(unit => unit.code == code) }
+
 pub fn from_symbol(symbol: Str) -> Unit? { Unit.all.first_where(unit => unit.symbol == symbol) }
 
 type SixPlaces = Decimal(6)

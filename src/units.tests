@@ -15,5 +15,5 @@ test "a quantity needs a unit of food" {
 test "each unit has its own symbol and code" {
   unit = each(Unit.all)
   expect from_symbol(unit.symbol) == unit
-  expect Unit.all.count(other => other.code == unit.code) == 1
+  expect from_code(unit.code) == unit
 }
