@@ -64,6 +64,9 @@ The request lists the recipe's lines, and then the nutrients to total, each with
 The **basis** is the amount of food that the totals describe:
 
     00                              the whole recipe
+    01, quantity, quantity          the first quantity, of a recipe that makes the second
+
+So "1 serving, 12 servings" gives totals per serving, and "100 g, 850 g" gives them per 100 g of a loaf that weighs 850 g. The client says how much the recipe makes, since cooking changes its weight.
 
 The reply has a **result** for each nutrient, in the request's order. One may be refused while the others are given.
 
@@ -98,3 +101,4 @@ Conversions and sums are exact. Each total is rounded once, to the nearest milli
 | 6 | A unit isn't known, or can't be used there. |
 | 7 | A number is 0, or over 10^15. |
 | 8 | The recipe has no lines, or asks for no nutrients. |
+| 9 | The basis's two quantities aren't both weights, both volumes or both servings. The finished food has no serving weight or density to convert them by. |

@@ -64,6 +64,8 @@ fn want(nutrient: Str, unit: u8) -> List<u8> { concat([name(nutrient), [unit]]) 
 
 const whole_recipe: List<u8> = [0]
 
+fn portion(size: [u8], of: [u8]) -> List<u8> { concat([[1], size, of]) }
+
 fn total(lines: [List<u8>], wanted: [List<u8>], basis: [u8] = whole_recipe) -> List<u8> {
   frame(2, [counted(lines), counted(wanted), copy basis])
 }
@@ -118,6 +120,25 @@ test "a recipe is totaled in the units that were asked for" with scenarios {
       ])
     expect send("a", total(lines[1..], [want("fiber", mg)]))
       == totals([name("fiber") + zero(mg, whole_recipe)])
+  })
+}
+
+test "a total may be for a portion of what the recipe makes" with scenarios {
+  with_server(() => {
+    lines = [line(1, 500, g)]
+    wanted = [want("energy", kcal)]
+    per_serving = portion(quantity(1, serving), of: quantity(12, serving))
+    expect send("a", total(lines, wanted, per_serving))
+      == totals([name("energy") + measured(151_666_667, kcal, per_serving)])
+
+    per_100_g = portion(quantity(100, g), of: quantity(800, g))
+    expect send("a", total(lines, wanted, per_100_g))
+      == totals([name("energy") + measured(227_500_000, kcal, per_100_g)])
+
+    expect send("a", total(lines, wanted, portion(quantity(100, g), of: quantity(12, serving))))
+      == error(9)
+    expect send("a", total(lines, wanted, portion(quantity(100, g), of: quantity(0, g))))
+      == error(7)
   })
 }
 

@@ -1,6 +1,6 @@
 // Matches a client's recipe with the catalog.
 import ./catalog { Catalog, Fact, Ingredient, IngredientId }
-import ./totals { Part, Total }
+import ./totals { Basis, Part, Total }
 import ./units { NutrientUnit, Quantity }
 
 // A line as the client sent it.
@@ -26,7 +26,13 @@ pub fn resolve(known: Catalog, lines: [Line]) -> List<Item> fails MissingIngredi
 }
 
 // A nutrient that the operator's file doesn't have is unknown in every ingredient.
-pub fn total(known: Catalog, items: [Item], nutrient: Str, unit: NutrientUnit) -> Total {
+pub fn total(
+  known: Catalog,
+  items: [Item],
+  nutrient: Str,
+  unit: NutrientUnit,
+  basis: Basis,
+) -> Total {
   column = known.nutrients.find_where(name => name == nutrient)
   parts = items.map(item => Part {
     used: item.used,
@@ -34,5 +40,5 @@ pub fn total(known: Catalog, items: [Item], nutrient: Str, unit: NutrientUnit) -
     fact: if column is some(at) { item.ingredient.facts[at] } else { Fact.unknown },
   })
 
-  totals.total(parts, unit)
+  totals.total(parts, unit, basis)
 }

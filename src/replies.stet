@@ -3,7 +3,7 @@ import ./catalog { Fact, Ingredient, IngredientId, Name, Value }
 import ./frames { Frame }
 import ./recipes { Item }
 import ./requests { Rejection, TotalRequest }
-import ./totals { Culprit, Gaps, Total }
+import ./totals { Basis, Culprit, Gaps, Total }
 import ./units { FoodUnit, Millionths, NutrientUnit, Quantity }
 
 // The byte that says what follows it.
@@ -41,7 +41,7 @@ pub fn recipe_totals(request: TotalRequest, items: [Item], results: [Total]) -> 
   var body: List<u8> = [u8(results.size)], blamed = Map<IngredientId, Name>()
   for at, total in results {
     put_name(edit body, request.wanted[at].nutrient)
-    put_total(edit body, total, request.wanted[at].unit, items)
+    put_total(edit body, total, request.wanted[at].unit, request.basis, items)
     :refused(culprits) = total else continue
     for culprit in culprits {
       item = items[culprit.line]
@@ -59,7 +59,7 @@ pub fn recipe_totals(request: TotalRequest, items: [Item], results: [Total]) -> 
   Frame { kind: 0x82, body }
 }
 
-fn put_total(edit out: List<u8>, total: Total, unit: NutrientUnit, items: [Item]) {
+fn put_total(edit out: List<u8>, total: Total, unit: NutrientUnit, basis: Basis, items: [Item]) {
   match total {
     :verified_zero => put_amount(edit out, :verified_zero, 0, unit)
     :measured(amount) => put_amount(edit out, :measured, amount, unit)
@@ -67,7 +67,18 @@ fn put_total(edit out: List<u8>, total: Total, unit: NutrientUnit, items: [Item]
     :too_large => return out.push(Status.too_large.code)
   }
 
-  out.push(0)  // The basis is the whole recipe.
+  put_basis(edit out, basis)
+}
+
+fn put_basis(edit out: List<u8>, basis: Basis) {
+  match basis {
+    :whole_recipe => out.push(0)
+    :portion(portion) => {
+      out.push(1)
+      put_quantity(edit out, portion.size)
+      put_quantity(edit out, portion.made)
+    }
+  }
 }
 
 fn put_refusal(edit out: List<u8>, culprits: [Culprit], items: [Item]) {

@@ -3,23 +3,25 @@ import cursor
 import ./catalog { IngredientId, Name }
 import ./frames { Frame }
 import ./recipes { Line }
+import ./totals { Basis, Portion }
 import ./units { FoodUnit, Millionths, NutrientUnit, Quantity, Unit }
 
 pub type Request = lookup(IngredientId) | total(TotalRequest)
 
-pub data TotalRequest { lines: List<Line>, wanted: List<Wanted> }
+pub data TotalRequest { lines: List<Line>, wanted: List<Wanted>, basis: Basis }
 pub data Wanted { nutrient: Name, unit: NutrientUnit }
 
 // Why a request wasn't answered.
-pub table Rejection  | code: u8 {
-  unknown_kind       | 1
-  malformed          | 2
-  too_long           | 3
-  busy               | 4
-  no_such_ingredient | 5
-  bad_unit           | 6
-  bad_number         | 7
-  empty              | 8
+pub table Rejection   | code: u8 {
+  unknown_kind        | 1
+  malformed           | 2
+  too_long            | 3
+  busy                | 4
+  no_such_ingredient  | 5
+  bad_unit            | 6
+  bad_number          | 7
+  empty               | 8
+  unconvertible_basis | 9
 }
 
 pub fn decode(frame: Frame) -> Request {
@@ -50,8 +52,22 @@ fn read_total(edit input: cursor.Cursor) -> TotalRequest {
     wanted.push(Wanted { nutrient, unit })
   }
 
-  if input.u8() != 0 { fail Rejection.malformed }
-  TotalRequest { lines, wanted }
+  TotalRequest { lines, wanted, basis: read_basis(edit input) }
+}
+
+fn read_basis(edit input: cursor.Cursor) -> Basis {
+  match input.u8() {
+    0 => :whole_recipe
+    1 => {
+      size = read_quantity(edit input)
+      made = read_quantity(edit input)
+
+      // The finished food has no serving weight or density to convert by.
+      if size.unit.dimension != made.unit.dimension { fail Rejection.unconvertible_basis }
+      :portion(Portion { size, made })
+    }
+    else => fail Rejection.malformed
+  }
 }
 
 // A recipe with no lines would total to zero, which nobody has verified.

@@ -39,8 +39,9 @@ fn answer(known: Catalog, frame: Frame) -> Frame uses nothing {
         return replies.rejected(:no_such_ingredient, missing.ids)
       }
 
-      results =
-        recipe.wanted.map(wanted => recipes.total(known, items, wanted.nutrient, wanted.unit))
+      results = recipe.wanted.map(
+        wanted => recipes.total(known, items, wanted.nutrient, wanted.unit, recipe.basis)
+      )
       replies.recipe_totals(recipe, items, results)
     }
   }

@@ -18,13 +18,19 @@ pub data Gaps {
 // Lines are counted from 0.
 pub data Culprit { line: Size, gaps: Gaps }
 
+// The amount of food that a total describes.
+pub type Basis = whole_recipe | portion(Portion)
+
+// `size` of a recipe that makes `made`. The client says how much that is, since cooking changes it.
+pub data Portion { size: Quantity, made: Quantity } where size.unit.dimension == made.unit.dimension
+
 pub type Total =
   | verified_zero
   | measured(Size)  // in millionths, and 0 if it's under half of one
   | refused(List<Culprit>)
   | too_large
 
-pub fn total(parts: [Part], unit: NutrientUnit) -> Total {
+pub fn total(parts: [Part], unit: NutrientUnit, basis: Basis = :whole_recipe) -> Total {
   require not parts.is_empty()
 
   culprits = find_culprits(parts, unit)
@@ -33,8 +39,15 @@ pub fn total(parts: [Part], unit: NutrientUnit) -> Total {
     return :verified_zero
   }
 
-  in_unit = exact_sum(parts).times(Fraction(1, unit.size))
+  in_unit = exact_sum(parts).times(basis.share()).times(Fraction(1, unit.size))
   :measured(in_unit.rounded(units.max_millionths) else return :too_large)
+}
+
+fn Basis.share(self) -> Fraction {
+  match self {
+    :whole_recipe => Fraction(1, 1)
+    :portion(portion) => Fraction(conversion.size(portion.size), conversion.size(portion.made))
+  }
 }
 
 fn find_culprits(parts: [Part], unit: NutrientUnit) -> List<Culprit> {

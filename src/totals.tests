@@ -13,6 +13,10 @@ fn zero(used: Str, per: Str) -> Part {
   Part { used: quantity(used), weights: no_weights, fact }
 }
 
+fn portion(size: Str, of: Str) -> Basis {
+  :portion(Portion { size: quantity(size), made: quantity(of) })
+}
+
 fn unknown(used: Str) -> Part {
   Part { used: quantity(used), weights: no_weights, fact: :unknown }
 }
@@ -66,6 +70,13 @@ test "only the sum is rounded, and a trace isn't called a verified zero" {
   third_of_a_step = measured("1 g", "0.000001", :gram, per: "3 g")
   expect total([third_of_a_step], :gram) == :measured(0)
   expect total([third_of_a_step, third_of_a_step], :gram) == :measured(1)
+}
+
+test "a portion has its share of the exact total" {
+  parts = [measured("1 g", "1", :gram, per: "3 g")]
+  expect total(parts, :gram, portion("1 serving", of: "2 serving")) == :measured(166_667)
+  expect total(parts, :gram, portion("100 g", of: "0.5 kg")) == :measured(66_667)
+  expect total(parts, :gram, portion("3 l", of: "1 ml")) == :measured(1_000_000_000)
 }
 
 test "a total over a billion units is too large" {
