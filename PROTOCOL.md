@@ -88,6 +88,12 @@ Lines are counted from 0, and listed in order. The reply ends with the name of e
 ### Rounding
 Conversions and sums are exact. Each total is rounded once, to the nearest millionth of its unit, and a half goes up. A trace can round to 0, but its result is still 02, and never a verified zero. Rounding for a label, as the law sets it, is left to the client.
 
+## Search by name
+    request, kind 03:  u32 skip, u8 size, that many bytes of UTF-8
+    reply, kind 83:    u32 matches, u8 count, count × (id, name)
+
+An ingredient matches if its name contains the text, ignoring case and any spaces at the text's ends. An empty text matches them all. The reply says how many match, and lists up to 100 in the file's order, after leaving out the first `skip`.
+
 ## Errors
     reply, kind FF:    u8 code, u8 count, count × id
 

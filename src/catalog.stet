@@ -1,4 +1,5 @@
 // The operator's ingredients. They're read once, as the server starts, and never change.
+import unicode
 import ./units { Millionths, NutrientUnit, Quantity }
 
 pub const max_nutrients = 1000
@@ -19,7 +20,11 @@ pub type Amount = verified_zero | measured(Millionths)
 pub data Weights { serving: Millionths?, density: Millionths? }
 
 // There's one fact for each of the catalog's nutrients, in the same order.
-pub data Ingredient { name: Name, weights: Weights, facts: List<Fact> }
+pub data Ingredient { name: Name, search_key: Text, weights: Weights, facts: List<Fact> }
+
+pub fn Ingredient.new(take name: Name, weights: Weights, take facts: List<Fact>) -> Ingredient {
+  Ingredient { search_key: unicode.name_key(name), name, weights, facts }
+}
 
 pub type Catalog {
   pub readonly nutrients: List<Name>,

@@ -78,7 +78,7 @@ fn parse_heading(heading: Str) -> NutrientColumn? {
 
 fn read_ingredient(row: csv.Reader, columns: [NutrientColumn]) -> Ingredient {
   basis = read_cell(row, "basis", parse_basis)
-  Ingredient {
+  Ingredient(
     name: read_cell(row, "name", parse_name),
     weights: Weights {
       serving: read_cell(row, "serving_g", parse_weight),
@@ -87,7 +87,7 @@ fn read_ingredient(row: csv.Reader, columns: [NutrientColumn]) -> Ingredient {
     facts: columns.map(column => {
       read_cell(row, column.heading, cell => parse_fact(cell, column.unit, basis))
     }),
-  }
+  )
 }
 
 // Parses one cell of the current row, and adds its place in the file to any problem.

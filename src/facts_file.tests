@@ -14,6 +14,7 @@ test "ingredients are read by their columns' names" {
   expect known.nutrients == ["fat (total)"]
   expect known.ingredients.get(7) == Ingredient {
     name: "Flour, white",
+    search_key: "flour, white",
     weights: Weights { serving: 30_000_000, density: none },
     facts: [:known(Value { amount: :measured(1_500_000), unit: :gram, basis: hundred_grams })],
   }

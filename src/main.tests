@@ -52,6 +52,8 @@ const unknown: List<u8> = [0]
 
 fn lookup(ingredient: u32) -> List<u8> { frame(1, [id(ingredient)]) }
 
+fn search(text: Str, skip: u32) -> List<u8> { frame(3, [copy skip.be_bytes()[..], name(text)]) }
+
 fn counted(records: [List<u8>]) -> List<u8> {
   concat([[u8(records.size)], records.flat_map(record => record)])
 }
@@ -106,6 +108,16 @@ test "a lookup gives each value with its unit and basis, and an unknown with no 
 test "a lookup names an id that isn't known" with scenarios {
   with_server(() => {
     expect send("a", lookup(99)) == hex("f1 ff 00000006 05 01 00000063")
+  })
+}
+
+test "a search gives the number of matches, and their ids and names" with scenarios {
+  with_server(() => {
+    expect send("a", search("r", skip: 0))
+      == frame(0x83, [hex("00000002 02"), id(1) + name("Flour"), id(3) + name("Sugar")])
+    expect send("a", search("", skip: 3))
+      == frame(0x83, [hex("00000004 01"), id(4) + name("Stock cube")])
+    expect send("a", search("egg", skip: 0xffff_ffff)) == frame(0x83, [hex("00000000 00")])
   })
 }
 
@@ -252,6 +264,7 @@ fn mixed_requests() -> List<List<u8>> {
     frame(9, [name(" / HTTP/1.1\r\n\r\n")]),
     lookup(99),
     frame(1, []),
+    search("milk", skip: 0),
     total([line(1, 2, serving), line(4, 1, serving)], [want("sodium", mg), want("fiber", g)]),
     lookup(2),
   ]

@@ -3,6 +3,7 @@ import ./catalog { Fact, Ingredient, IngredientId, Name, Value }
 import ./frames { Frame }
 import ./recipes { Item }
 import ./requests { Rejection, TotalRequest }
+import ./search { Page }
 import ./totals { Basis, Culprit, Gaps, Total }
 import ./units { FoodUnit, Millionths, NutrientUnit, Quantity }
 
@@ -34,6 +35,18 @@ pub fn ingredient(id: IngredientId, found: Ingredient, nutrients: [Name]) -> Fra
   }
 
   Frame { kind: 0x81, body }
+}
+
+pub fn matches(page: Page) -> Frame {
+  var body = List<u8>()
+  body.put_be32(u32(page.count))
+  body.push(u8(page.matches.size))
+  for found in page.matches {
+    body.put_be32(found.id)
+    put_name(edit body, found.name)
+  }
+
+  Frame { kind: 0x83, body }
 }
 
 // There's one result for each nutrient that the request wants.

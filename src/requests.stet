@@ -6,7 +6,7 @@ import ./recipes { Line }
 import ./totals { Basis, Portion }
 import ./units { FoodUnit, Millionths, NutrientUnit, Quantity, Unit }
 
-pub type Request = lookup(IngredientId) | total(TotalRequest)
+pub type Request = lookup(IngredientId) | total(TotalRequest) | search(skip: u32, text: Text)
 
 pub data TotalRequest { lines: List<Line>, wanted: List<Wanted>, basis: Basis }
 pub data Wanted { nutrient: Name, unit: NutrientUnit }
@@ -35,6 +35,7 @@ fn read_request(kind: u8, edit input: cursor.Cursor) -> Request {
   match kind {
     1 => :lookup(input.be32())
     2 => :total(read_total(edit input))
+    3 => :search(input.be32(), read_text(edit input))
     else => fail Rejection.unknown_kind
   }
 }

@@ -7,6 +7,7 @@ import ./frames { Frame }
 import ./recipes
 import ./replies
 import ./requests
+import ./search
 
 pub const options: listener.Options = listener.Options {
   shutdown_timeout: 4s,
@@ -44,6 +45,7 @@ fn answer(known: Catalog, frame: Frame) -> Frame uses nothing {
       )
       replies.recipe_totals(recipe, items, results)
     }
+    :search(skip, text) => replies.matches(search.find(known, text, skip))
   }
 }
 
