@@ -13,8 +13,17 @@ pub data Item { id: IngredientId, used: Quantity, ingredient: read Ingredient }
 pub data MissingIngredients { ids: List<IngredientId> }
 
 pub fn resolve(known: Catalog, lines: [Line]) -> List<Item> fails MissingIngredients {
+  claim succeeds == every line in lines { known.ingredients.has(line.id) }
+
+  // No line is dropped, or given another's ingredient.
+  claim if succeeds { are_resolved(result, lines, known) }
+
   var items = List<Item>(), missing = List<IngredientId>()
-  for line in lines {
+  for at, line in lines {
+    invariant missing.is_empty()
+      == every earlier in lines[..at] { known.ingredients.has(earlier.id) }
+    invariant if missing.is_empty() { are_resolved(items, lines[..at], known) }
+
     match known.ingredients.get(line.id) {
       some(ingredient) => items.push(Item { id: line.id, used: line.used, ingredient })
       none => missing.push_unique(line.id)
@@ -25,6 +34,15 @@ pub fn resolve(known: Catalog, lines: [Line]) -> List<Item> fails MissingIngredi
   items
 }
 
+spec fn are_resolved(items: [Item], lines: [Line], known: Catalog) -> Bool {
+  items.size == lines.size and every at, line in lines {
+    items[at].id == line.id
+      and items[at].used == line.used
+      and known.ingredients.get(line.id) is some(ingredient)
+      and items[at].ingredient == ingredient
+  }
+}
+
 // A nutrient that the operator's file doesn't have is unknown in every ingredient.
 pub fn total(
   known: Catalog,
@@ -33,6 +51,11 @@ pub fn total(
   unit: NutrientUnit,
   basis: Basis,
 ) -> Total {
+  // There's a total only if the catalog has this nutrient's value for every ingredient.
+  claim result is :refused(_) or any at, name in known.nutrients {
+    name == nutrient and every item in items { item.ingredient.facts.get(at) is some(:known(_)) }
+  }
+
   column = known.nutrients.find_where(name => name == nutrient)
   parts = items.map(item => Part {
     used: item.used,

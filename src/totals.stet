@@ -33,6 +33,13 @@ pub type Total =
 pub fn total(parts: [Part], unit: NutrientUnit, basis: Basis = :whole_recipe) -> Total {
   require not parts.is_empty()
 
+  // An unknown never ends up in a total.
+  claim if parts.any(part => part.fact is :unknown) { result is :refused(_) }
+  claim (result is :refused(_)) == any part in parts { not is_usable(part, unit) }
+  claim if result is :refused(culprits) { blames_exactly(culprits, parts, unit) }
+  claim (result is :verified_zero)
+    == every part in parts { is_usable(part, unit) and is_verified_zero(part) }
+
   culprits = find_culprits(parts, unit)
   if not culprits.is_empty() { return :refused(culprits) }
   if parts.all(part => part.fact is :known(Value { amount: :verified_zero, .. })) {
@@ -51,8 +58,12 @@ fn Basis.share(self) -> Fraction {
 }
 
 fn find_culprits(parts: [Part], unit: NutrientUnit) -> List<Culprit> {
+  claim blames_exactly(result, parts, unit)
+
   var culprits = List<Culprit>()
   for line, part in parts {
+    invariant blames_exactly(culprits, parts[..line], unit)
+
     gaps = part.gaps(unit)
     if gaps != Gaps {} { culprits.push(Culprit { line, gaps }) }
   }
@@ -62,6 +73,9 @@ fn find_culprits(parts: [Part], unit: NutrientUnit) -> List<Culprit> {
 
 // A verified zero needs the same conversions as any other value.
 fn Part.gaps(self, unit: NutrientUnit) -> Gaps {
+  claim (result == Gaps {}) == is_usable(self, unit)
+  claim are_real(result, self)
+
   :known(value) = @fact else return Gaps { value: true }
   Gaps {
     serving_weight: @weights.serving is none and conversion.crosses(@used, value.basis, :servings),
@@ -89,4 +103,44 @@ fn Part.contribution(self) -> Fraction? {
 
   times = try conversion.ratio(@used, value.basis, @weights)
   times.times(Fraction(i128(amount) * value.unit.size, 1))
+}
+
+// ## The rules that the claims state
+// These are worded from the spec, and call none of the code above.
+
+// A value can be added if it's known, and both its unit and its basis can be converted.
+pub spec fn is_usable(part: Part, unit: NutrientUnit) -> Bool {
+  :known(value) = part.fact else return false
+  value.unit.dimension == unit.dimension
+    and (part.used.unit.dimension == value.basis.unit.dimension
+      or (can_be_weighed(part.used, part.weights) and can_be_weighed(value.basis, part.weights)))
+}
+
+spec fn can_be_weighed(food: Quantity, weights: Weights) -> Bool {
+  food.unit.dimension is :mass
+    or (food.unit.dimension is :volume and weights.density is not none)
+    or (food.unit.dimension is :servings and weights.serving is not none)
+}
+
+spec fn is_verified_zero(part: Part) -> Bool {
+  part.fact is :known(value) and value.amount is :verified_zero
+}
+
+// Every line that can't be used is named, and no other.
+pub spec fn blames_exactly(culprits: [Culprit], parts: [Part], unit: NutrientUnit) -> Bool {
+  (every line, part in parts {
+    is_usable(part, unit) or culprits.any(culprit => culprit.line == line)
+  })
+    and every culprit in culprits {
+      culprit.line < parts.size
+        and not is_usable(parts[culprit.line], unit)
+        and are_real(culprit.gaps, parts[culprit.line])
+    }
+}
+
+// Nobody is sent to look for a figure that the file already has.
+spec fn are_real(gaps: Gaps, part: Part) -> Bool {
+  gaps.value == (part.fact is :unknown)
+    and (not gaps.serving_weight or part.weights.serving is none)
+    and (not gaps.density or part.weights.density is none)
 }
