@@ -40,13 +40,21 @@ pub fn total(parts: [Part], unit: NutrientUnit, basis: Basis = :whole_recipe) ->
   claim (result is :verified_zero)
     == every part in parts { is_usable(part, unit) and is_verified_zero(part) }
 
+  // The number is the exact total, rounded once.
+  spec exact = exact_total(parts, unit, basis)
+  claim if result is :measured(amount) {
+    amount <= units.max_millionths and fraction.is_nearest(amount, exact.top, exact.bottom)
+  }
+
+  claim if result is :too_large { exact.top > units.max_millionths * exact.bottom }
+
   culprits = find_culprits(parts, unit)
   if not culprits.is_empty() { return :refused(culprits) }
   if parts.all(part => part.fact is :known(Value { amount: :verified_zero, .. })) {
     return :verified_zero
   }
 
-  in_unit = exact_sum(parts).times(basis.share()).times(Fraction(1, unit.size))
+  in_unit = add_up(parts).times(basis.share()).times(Fraction(1, unit.size))
   :measured(in_unit.rounded(units.max_millionths) else return :too_large)
 }
 
@@ -85,9 +93,13 @@ fn Part.gaps(self, unit: NutrientUnit) -> Gaps {
 }
 
 // In millionths of the step that `Unit.size` counts.
-fn exact_sum(parts: [Part]) -> Fraction {
+fn add_up(parts: [Part]) -> Fraction {
+  claim is_exactly(result, exact_sum(parts))
+
   var sum = Fraction(0, 1)
-  for part in parts {
+  for line, part in parts {
+    invariant is_exactly(sum, exact_sum(parts[..line]))
+
     sum = sum.plus(part.contribution() else panic("the line has no gaps"))
   }
 
@@ -95,6 +107,8 @@ fn exact_sum(parts: [Part]) -> Fraction {
 }
 
 fn Part.contribution(self) -> Fraction? {
+  claim if result is some(amount) { is_exactly(amount, exact_contribution(self)) }
+
   :known(value) = @fact else return none
   amount = match value.amount {
     :verified_zero => 0
@@ -143,4 +157,37 @@ spec fn are_real(gaps: Gaps, part: Part) -> Bool {
   gaps.value == (part.fact is :unknown)
     and (not gaps.serving_weight or part.weights.serving is none)
     and (not gaps.density or part.weights.density is none)
+}
+
+spec data Ratio { top: Int, bottom: Int }
+
+spec fn is_exactly(actual: Fraction, exact: Ratio) -> Bool {
+  actual.numerator() == exact.top and actual.denominator() == exact.bottom
+}
+
+// A line adds its value, times the food that's used, over the food that the value describes.
+spec fn exact_contribution(part: Part) -> Ratio {
+  :known(value) = part.fact else return Ratio { top: 0, bottom: 0 }  // This isn't a number.
+  amount = if value.amount is :measured(millionths) { millionths } else { 0 }
+  Ratio {
+    top: conversion.common_size(part.used, value.basis, part.weights) * (amount * value.unit.size),
+    bottom: conversion.common_size(value.basis, part.used, part.weights),
+  }
+}
+
+spec fn exact_sum(parts: [Part]) -> Ratio {
+  if parts.is_empty() { return Ratio { top: 0, bottom: 1 } }
+  last = exact_contribution(parts[parts.size - 1])
+  rest = exact_sum(parts[..parts.size - 1])
+  Ratio { top: rest.top * last.bottom + last.top * rest.bottom, bottom: rest.bottom * last.bottom }
+}
+
+spec fn exact_total(parts: [Part], unit: NutrientUnit, basis: Basis) -> Ratio {
+  sum = exact_sum(parts)
+  :portion(Portion { size, made }) = basis
+    else return Ratio { top: sum.top, bottom: sum.bottom * unit.size }
+  Ratio {
+    top: sum.top * (size.amount * size.unit.size),
+    bottom: sum.bottom * (made.amount * made.unit.size) * unit.size,
+  }
 }
