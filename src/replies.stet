@@ -73,6 +73,13 @@ pub fn recipe_totals(request: TotalRequest, items: [Item], results: [Total]) -> 
 }
 
 fn put_total(edit out: List<u8>, total: Total, unit: NutrientUnit, basis: Basis, items: [Item]) {
+  claim match total {
+    :verified_zero => out == old out + amount_bytes(1, 0, unit) + basis_bytes(basis)
+    :measured(amount) => out == old out + amount_bytes(2, amount, unit) + basis_bytes(basis)
+    :refused(culprits) => out == old out + refusal_bytes(culprits, items)
+    :too_large => out == old out + [4]
+  }
+
   match total {
     :verified_zero => put_amount(edit out, :verified_zero, 0, unit)
     :measured(amount) => put_amount(edit out, :measured, amount, unit)
@@ -95,9 +102,17 @@ fn put_basis(edit out: List<u8>, basis: Basis) {
 }
 
 fn put_refusal(edit out: List<u8>, culprits: [Culprit], items: [Item]) {
+  claim out == old out + refusal_bytes(culprits, items)
+
   out.push(Status.refused.code)
   out.push(u8(culprits.size))
-  for culprit in culprits {
+  for at, culprit in culprits {
+    invariant out
+      == old out
+        + [3]
+        + big_endian_bytes(culprits.size, 1)
+        + culprits[..at].flat_map(each => culprit_bytes(each, items))
+
     out.push(u8(culprit.line))
     out.put_be32(items[culprit.line].id)
     out.push(gap_bits(culprit.gaps))
@@ -121,6 +136,8 @@ fn put_weight(edit out: List<u8>, grams: Millionths?, per: FoodUnit) {
 }
 
 fn put_fact(edit out: List<u8>, fact: Fact) {
+  claim out == old out + fact_bytes(fact)
+
   :known(value) = fact else return out.push(Status.unknown.code)
   match value.amount {
     :verified_zero => put_amount(edit out, :verified_zero, 0, value.unit)
@@ -144,4 +161,36 @@ fn put_quantity(edit out: List<u8>, quantity: Quantity) {
 fn put_name(edit out: List<u8>, name: Name) {
   out.push(u8(name.size))
   out.extend(name)
+}
+
+// ## The layouts that the claims state, from PROTOCOL.md
+
+spec fn fact_bytes(fact: Fact) -> List<u8> {
+  :known(value) = fact else return [0]
+  match value.amount {
+    :verified_zero => amount_bytes(1, 0, value.unit) + quantity_bytes(value.basis)
+    :measured(amount) => amount_bytes(2, amount, value.unit) + quantity_bytes(value.basis)
+  }
+}
+
+spec fn amount_bytes(status: u8, millionths: Int, unit: NutrientUnit) -> List<u8> {
+  [status] + big_endian_bytes(millionths, 8) + [unit.code]
+}
+
+spec fn quantity_bytes(quantity: Quantity) -> List<u8> {
+  big_endian_bytes(quantity.amount, 8) + [quantity.unit.code]
+}
+
+spec fn basis_bytes(basis: Basis) -> List<u8> {
+  :portion(portion) = basis else return [0]
+  [1] + quantity_bytes(portion.size) + quantity_bytes(portion.made)
+}
+
+spec fn refusal_bytes(culprits: [Culprit], items: [Item]) -> List<u8> {
+  [3] + big_endian_bytes(culprits.size, 1) + culprits.flat_map(each => culprit_bytes(each, items))
+}
+
+spec fn culprit_bytes(culprit: Culprit, items: [Item]) -> List<u8> {
+  item = items.get(culprit.line) else return []
+  big_endian_bytes(culprit.line, 1) + big_endian_bytes(item.id, 4) + [gap_bits(culprit.gaps)]
 }
