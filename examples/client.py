@@ -1,0 +1,163 @@
+#!/usr/bin/env python3
+"""A small client, written from PROTOCOL.md.
+
+    client.py HOST:PORT search TEXT
+    client.py HOST:PORT lookup ID
+    client.py HOST:PORT total ID:AMOUNT:UNIT... NUTRIENT:UNIT... [per AMOUNT:UNIT of AMOUNT:UNIT]
+
+In the code, a number is in millionths, and a quantity is a pair of a number and a unit.
+"""
+import io
+import socket
+import sys
+from decimal import Decimal
+
+UNITS = [None, "mcg", "mg", "g", "kg", "oz", "lb", "ml", "l", "serving", "kcal", "kJ", "IU"]
+GAPS = {1: "no value", 2: "no serving weight", 4: "no density", 8: "its unit doesn't convert"}
+
+
+class Rejected(Exception):
+    """Its arguments are the error's code and ids."""
+
+
+def pack_text(text):
+    return bytes([len(text.encode())]) + text.encode()
+
+
+def pack_quantity(number, unit):
+    return number.to_bytes(8, "big") + bytes([UNITS.index(unit)])
+
+
+def frame(kind, body):
+    return bytes([0xF1, kind]) + len(body).to_bytes(4, "big") + body
+
+
+class Record(io.BytesIO):
+    def int(self, size):
+        field = self.read(size)
+        if len(field) < size:
+            raise EOFError("the reply was cut short")
+        return int.from_bytes(field, "big")
+
+    def many(self, read_one, count_size=1):
+        return [read_one() for _ in range(self.int(count_size))]
+
+    def name(self):
+        return self.read(self.int(1)).decode()
+
+    def named_id(self):
+        return self.int(4), self.name()
+
+    def quantity(self):
+        return self.int(8), UNITS[self.int(1)]
+
+    def basis(self):
+        return (self.quantity(), self.quantity()) if self.int(1) else None
+
+    def value(self, read_basis):
+        status = ["unknown", "zero", "measured", "refused", "too large"][self.int(1)]
+        if status == "refused":
+            return status, self.many(lambda: (self.int(1), self.int(4), self.int(1)))
+        return (status, self.quantity(), read_basis()) if status in ("zero", "measured") else (status,)
+
+    def fact(self):
+        return self.value(self.quantity)
+
+
+class Client:
+    def __init__(self, host, port):
+        self.socket = socket.create_connection((host, port), timeout=60)
+        self.socket.setsockopt(socket.IPPROTO_TCP, socket.TCP_NODELAY, 1)
+        self.input = self.socket.makefile("rb")
+
+    def send(self, request):
+        self.socket.sendall(request)
+
+    def call(self, kind, body):
+        self.send(frame(kind, body))
+        header = Record(self.input.read(6))
+        _marker, reply_kind, size = header.int(1), header.int(1), header.int(4)
+        reply = Record(self.input.read(size))
+        if reply_kind == 0xFF:
+            raise Rejected(reply.int(1), reply.many(lambda: reply.int(4)))
+        return reply
+
+    def search(self, text, skip=0):
+        reply = self.call(3, skip.to_bytes(4, "big") + pack_text(text))
+        return reply.int(4), reply.many(reply.named_id)
+
+    def lookup(self, id):
+        """Returns the name, the serving weight, the density, and each nutrient's fact."""
+        reply = self.call(1, id.to_bytes(4, "big"))
+        _, name = reply.named_id()
+        return name, reply.fact(), reply.fact(), reply.many(lambda: (reply.name(), reply.fact()), 2)
+
+    def total(self, lines, wanted, basis=None):
+        """Returns each nutrient's result, and the names of the ingredients that are blamed."""
+        body = bytes([len(lines)])
+        body += b"".join(id.to_bytes(4, "big") + pack_quantity(*used) for id, used in lines)
+        body += bytes([len(wanted)])
+        body += b"".join(pack_text(name) + bytes([UNITS.index(unit)]) for name, unit in wanted)
+        body += b"\1" + pack_quantity(*basis[0]) + pack_quantity(*basis[1]) if basis else b"\0"
+        reply = self.call(2, body)
+        results = reply.many(lambda: (reply.name(), reply.value(reply.basis)))
+        return results, dict(reply.many(reply.named_id))
+
+
+def parse_quantity(text):
+    amount, unit = text.split(":")
+    millionths = Decimal(amount).scaleb(6)
+    if millionths != int(millionths):
+        sys.exit(f"{amount} has more than six decimal places")
+    return int(millionths), unit
+
+
+def show_quantity(number, unit):
+    return f"{Decimal(number).scaleb(-6).normalize():f} {unit}"
+
+
+def show_value(value, basis_of=lambda basis: show_quantity(*basis)):
+    if len(value) == 1:
+        return value[0]
+    note = " (verified zero)" if value[0] == "zero" else ""
+    return f"{show_quantity(*value[1])} per {basis_of(value[2])}{note}"
+
+
+def print_totals(client, words):
+    basis = None
+    if words[-4:-3] == ["per"]:
+        words, basis = words[:-4], (parse_quantity(words[-3]), parse_quantity(words[-1]))
+    pairs = [word.split(":", 1) for word in words]
+    lines = [(int(id), parse_quantity(used)) for id, used in pairs if ":" in used]
+    results, names = client.total(lines, [pair for pair in pairs if ":" not in pair[1]], basis)
+    for nutrient, result in results:
+        if result[0] != "refused":
+            print(f"{nutrient}:", show_value(result, lambda b: show_quantity(*b[0]) if b else "recipe"))
+            continue
+        print(f"{nutrient}: refused")
+        for _line, id, gaps in result[1]:
+            print(f"  {names[id]}:", ", ".join(text for bit, text in GAPS.items() if gaps & bit))
+
+
+def main(address, command, *words):
+    host, port = address.rsplit(":", 1)
+    client = Client(host, int(port))
+    if command == "search":
+        count, matches = client.search(" ".join(words))
+        print(*(f"{id} {name}" for id, name in matches), f"({len(matches)} of {count})", sep="\n")
+    elif command == "lookup":
+        name, serving, density, facts = client.lookup(int(words[0]))
+        print(name)
+        for label, fact in [("serving weight", serving), ("density", density), *facts]:
+            print(f"  {label}: {show_value(fact)}")
+    else:
+        print_totals(client, list(words))
+
+
+if __name__ == "__main__":
+    if len(sys.argv) < 4 or sys.argv[2] not in ("search", "lookup", "total"):
+        sys.exit(__doc__)
+    try:
+        main(*sys.argv[1:])
+    except Rejected as error:
+        sys.exit("rejected with code {}, ids {}".format(*error.args))

@@ -1,0 +1,44 @@
+#!/bin/sh
+# Runs the example client against the example file, and checks that a bad file stops the server.
+set -e
+examples=$(dirname "$0")/../examples
+
+"$PROGRAM" --listen "127.0.0.1:$PORT" --facts "$examples/facts.csv" > ready &
+server=$!
+trap 'kill $server' EXIT
+until grep -q listening ready; do kill -0 $server; sleep 0.1; done
+
+client() { python3 "$examples/client.py" "127.0.0.1:$PORT" "$@"; }
+{
+  client search milk
+  client lookup 2
+  client total 1:250:g 2:0.5:l 4:2:serving 5:1:serving energy:kcal sodium:mg fiber:g \
+    per 1:serving of 8:serving
+  client total 2:100:g 3:1:oz fiber:g
+  client total 1:100:ml 5:20:g energy:kJ
+} > output
+diff - output <<'END'
+2 Whole milk
+(1 of 1)
+Whole milk
+  serving weight: unknown
+  density: 1.03 g per 1 ml
+  energy: 64 kcal per 100 ml
+  protein: 3.3 g per 100 ml
+  sodium: 0.044 g per 100 ml
+  fiber: 0 g per 100 ml (verified zero)
+energy: 181.75 kcal per 1 serving
+sodium: 46.5 mg per 1 serving
+fiber: refused
+  Vanilla syrup: no value
+fiber: 0 g per recipe (verified zero)
+energy: refused
+  Wheat flour: no density
+  Vanilla syrup: no serving weight
+END
+
+sed 's/unknown/0/' "$examples/facts.csv" > bad.csv
+status=0
+timeout 20 "$PROGRAM" --listen "127.0.0.1:$((PORT + 1))" --facts bad.csv 2> errors || status=$?
+test $status = 1
+grep -F 'line 6, column "fiber (g)": write zero if this was verified' errors
