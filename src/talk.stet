@@ -12,7 +12,7 @@ import ./search
 pub const options: listener.Options = listener.Options {
   shutdown_timeout: 4s,
   files_per_connection: 0,
-  memory_per_connection: 1 << 20,
+  memory_per_connection: 2 << 20,  // for a refusal of 255 nutrients by 255 lines
   limits: tasks.Limits { cpu: :per_slice(10s), memory: 16 << 20 },
 }
 
@@ -28,7 +28,7 @@ pub fn handle_connection(edit connection: listener.Connection, known: Catalog) {
 }
 
 // The reply depends on nothing but the catalog and the request's bytes.
-fn answer(known: Catalog, frame: Frame) -> Frame uses nothing {
+fn answer(known: Catalog, frame: Frame) -> Frame uses tasks {
   request = requests.decode(frame) catch reason { return replies.rejected(reason) }
   match request {
     :lookup(id) => {
@@ -40,9 +40,13 @@ fn answer(known: Catalog, frame: Frame) -> Frame uses nothing {
         return replies.rejected(:no_such_ingredient, missing.ids)
       }
 
-      results = recipe.wanted.map(
-        wanted => recipes.total(known, items, wanted.nutrient, wanted.unit, recipe.basis)
-      )
+      results = recipe.wanted.map(wanted => {
+        // The hardest request takes a tenth of a second, so other clients get a turn between its
+        // nutrients. A cancel is ignored, since there's so little left to do.
+        _ = tasks.yield_now()
+        recipes.total(known, items, wanted.nutrient, wanted.unit, recipe.basis)
+      })
+
       replies.recipe_totals(recipe, items, results)
     }
     :search(skip, text) => replies.matches(search.find(known, text, skip))

@@ -1,0 +1,56 @@
+#!/usr/bin/env python3
+"""Sends the built server the largest request of each kind, and the ones with the largest replies."""
+import concurrent.futures
+import time
+
+from support.server import ADDRESS, client, decimal, serving
+
+MOST = 10**15
+NUTRIENTS = [f"{n:0>200}" for n in range(1000)]
+
+
+def timed(label, call, *arguments):
+    start = time.monotonic()
+    result = call(*arguments)
+    print(f"{label}: {time.monotonic() - start:.3f} s")
+    return result
+
+
+def name(id):
+    return f"{id:x>255}"
+
+
+def row(id):
+    # Every line has a different and very long denominator, which is the most work for an exact sum.
+    large = decimal(MOST - id)
+    return [id, name(id), f"{large} l", large, large, *["1"] * len(NUTRIENTS)]
+
+
+with serving([f"{nutrient} (g)" for nutrient in NUTRIENTS], map(row, range(255))):
+    server = client.Client(*ADDRESS)
+    facts = timed("widest lookup", server.lookup, 0)[3]
+    assert facts == [(nutrient, ("measured", (10**6, "g"), (MOST, "l"))) for nutrient in NUTRIENTS]
+    assert timed("longest search", server.search, name(7)) == (1, [(7, name(7))])
+    assert server.search("") == (255, [(id, name(id)) for id in range(100)])
+
+    # A serving weighs as much as a milliliter here, so each line adds a thousandth of a gram.
+    lines = [(id, (MOST - id, "serving")) for id in range(255)]
+    wanted = [(nutrient, "g") for nutrient in NUTRIENTS[-255:]]
+    sums = [(nutrient, ("measured", (255_000, "g"), None)) for nutrient, _ in wanted], {}
+    assert timed("hardest total", server.total, lines, wanted) == sums
+
+    results, names = timed("longest refusal", server.total, lines, [(n, "IU") for n, _ in wanted])
+    assert results == [(n, ("refused", [(id, id, 8) for id in range(255)])) for n, _ in wanted]
+    assert names == {id: name(id) for id in range(255)}
+
+    try:
+        server.total([(1000 + id, used) for id, used in lines], wanted)
+        raise AssertionError("the ids aren't in the file")
+    except client.Rejected as error:
+        assert error.args == (5, list(range(1000, 1255)))
+
+    with concurrent.futures.ThreadPoolExecutor(8) as pool:
+        hard = [pool.submit(client.Client(*ADDRESS).total, lines, wanted) for _ in range(8)]
+        time.sleep(0.1)
+        assert timed("search beside eight of the hardest totals", server.search, name(7))[0] == 1
+        assert all(future.result() == sums for future in hard)
