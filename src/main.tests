@@ -2,7 +2,7 @@
 // hand from PROTOCOL.md, and use none of the server's encoders.
 import codec
 import tasks
-import server/scenarios { checkpoint, close, send_sigterm, start, write_bytes }
+import server/scenarios { checkpoint, close, send_sigterm, wait, write_bytes }
 
 const pantry = """
   id,name,basis,serving_g,density_g_per_ml,energy (kcal),sodium (mg),fiber (g)
@@ -251,9 +251,35 @@ test "a frame over the limit is rejected before its body arrives" with scenarios
 
 test "another protocol gets no reply, whether it arrives whole or not" with scenarios {
   with_server(() => {
-    reply = write_bytes("a", each("G", "GET / HTTP/1.1\r\n\r\n"), 1s)
+    reply = write_bytes(
+      "a",
+      each(
+        hex("47"),
+        concat(["POST / HTTP/1.1\r\n\r\n", lookup(1)]),
+        hex("16 0301 0200 01"),
+        hex("0001 0000 2112a442"),
+      ),
+      1s,
+    )
     expect reply.bytes().is_empty()
     expect reply.is_closed()
+  })
+}
+
+test "a frame that has STUN's magic number in the same place is still answered" with scenarios {
+  with_server(() => {
+    request = frame(9, [hex("a442"), List.filled(0x2110, u8(0))])
+    expect request[4..8] == hex("2112a442")
+    expect send("a", request) == error(1)
+    expect send("b", request[..7]) + send("b", request[7..]) == error(1)
+  })
+}
+
+test "a request may pause partway, and doesn't hold up the reply before it" with scenarios {
+  with_server(() => {
+    expect send("a", lookup(1) + lookup(2)[..7]) == send("b", lookup(1))
+    wait(50s)
+    expect send("a", lookup(2)[7..]) == send("c", lookup(2))
   })
 }
 

@@ -14,14 +14,17 @@ pub const options: listener.Options = listener.Options {
   files_per_connection: 0,
   memory_per_connection: 2 << 20,  // for a refusal of 255 nutrients by 255 lines
   limits: tasks.Limits { cpu: :per_slice(10s), memory: 16 << 20 },
+
+  // The listener would drop any frame whose bytes 4 to 7 happen to be STUN's magic number. It's the
+  // frame's marker that keeps out what a web page can send.
+  http: true,
 }
 
 pub fn handle_connection(edit connection: listener.Connection, known: Catalog) {
   loop {
     connection.mark_idle()  // A shutdown doesn't wait for a connection that is between requests.
 
-    // Another protocol gets no reply. The listener itself drops an HTTP request that arrives whole,
-    // so a reply here would go only to one that arrived in pieces.
+    // Another protocol gets no reply, and nothing more is read from it.
     request = frames.read(edit connection) else return
     connection.send(answer(known, request).bytes())
   }
