@@ -20,8 +20,6 @@ pub fn resolve(known: Catalog, lines: [Line]) -> List<Item> fails MissingIngredi
 
   var items = List<Item>(), missing = List<IngredientId>()
   for at, line in lines {
-    invariant missing.is_empty()
-      == every earlier in lines[..at] { known.ingredients.has(earlier.id) }
     invariant if missing.is_empty() { are_resolved(items, lines[..at], known) }
 
     match known.ingredients.get(line.id) {

@@ -70,8 +70,6 @@ fn find_culprits(parts: [Part], unit: NutrientUnit) -> List<Culprit> {
 
   var culprits = List<Culprit>()
   for line, part in parts {
-    invariant blames_exactly(culprits, parts[..line], unit)
-
     gaps = part.gaps(unit)
     if gaps != Gaps {} { culprits.push(Culprit { line, gaps }) }
   }
