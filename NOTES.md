@@ -12,3 +12,10 @@
 5. My total is the exact sum in the unit and on the basis that I asked for, rounded once.
 6. Every value that I'm sent has its unit and its basis, and a lookup gives just what the operator wrote.
 7. I get the same answer however my request is split on its way.
+
+## Other rules
+- A request with several mistakes gets the error for the first one in its bytes. Ids are looked up only once the rest is valid.
+- A request that's still incomplete when its connection closes or times out gets no reply.
+- Two ingredients may have the same name. Two nutrients may not.
+- A file may have no ingredients, or no nutrients.
+- The server exits with 2 for a bad option, with 1 for a bad file or an address that it can't listen on, and with 0 after SIGTERM.
