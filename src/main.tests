@@ -186,6 +186,8 @@ test "a conversion that can't be made is refused, with the reason" with scenario
     )
     expect send("a", total([line(3, 1, g)], [want("energy", g)]))
       == totals([name("energy") + hex("03 01  00 00000003 08")], [id(3) + name("Sugar")])
+    expect send("a", total([line(4, 1, ml)], [want("energy", g)]))
+      == totals([name("energy") + hex("03 01  00 00000004 0e")], [id(4) + name("Stock cube")])
   })
 }
 

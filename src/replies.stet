@@ -120,6 +120,8 @@ fn put_refusal(edit out: List<u8>, culprits: [Culprit], items: [Item]) {
 }
 
 fn gap_bits(gaps: Gaps) -> u8 {
+  claim result == gaps_byte(gaps)
+
   var bits: u8 = 0
   if gaps.value { bits |= 1 }
   if gaps.serving_weight { bits |= 2 }
@@ -192,5 +194,14 @@ spec fn refusal_bytes(culprits: [Culprit], items: [Item]) -> List<u8> {
 
 spec fn culprit_bytes(culprit: Culprit, items: [Item]) -> List<u8> {
   item = items.get(culprit.line) else return []
-  big_endian_bytes(culprit.line, 1) + big_endian_bytes(item.id, 4) + [gap_bits(culprit.gaps)]
+  big_endian_bytes(culprit.line, 1) + big_endian_bytes(item.id, 4) + [gaps_byte(culprit.gaps)]
+}
+
+spec fn gaps_byte(gaps: Gaps) -> u8 {
+  u8(
+    Int(gaps.value)
+      + 2 * Int(gaps.serving_weight)
+      + 4 * Int(gaps.density)
+      + 8 * Int(gaps.matching_unit)
+  )
 }

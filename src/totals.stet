@@ -80,7 +80,7 @@ fn find_culprits(parts: [Part], unit: NutrientUnit) -> List<Culprit> {
 // A verified zero needs the same conversions as any other value.
 fn Part.gaps(self, unit: NutrientUnit) -> Gaps {
   claim (result == Gaps {}) == is_usable(self, unit)
-  claim are_real(result, self)
+  claim result == what_is_lacking(self, unit)
 
   :known(value) = @fact else return Gaps { value: true }
   Gaps {
@@ -138,23 +138,59 @@ spec fn is_verified_zero(part: Part) -> Bool {
   part.fact is :known(value) and value.amount is :verified_zero
 }
 
-// Every line that can't be used is named, and no other.
+// Every line that can't be used is named, once and in order, with just what it lacks. No other is.
 pub spec fn blames_exactly(culprits: [Culprit], parts: [Part], unit: NutrientUnit) -> Bool {
   (every line, part in parts {
     is_usable(part, unit) or culprits.any(culprit => culprit.line == line)
   })
-    and every culprit in culprits {
+    and (every culprit in culprits {
       culprit.line < parts.size
         and not is_usable(parts[culprit.line], unit)
-        and are_real(culprit.gaps, parts[culprit.line])
-    }
+        and culprit.gaps == what_is_lacking(parts[culprit.line], unit)
+    })
+    and every at in 1..culprits.size { culprits[at - 1].line < culprits[at].line }
 }
 
-// Nobody is sent to look for a figure that the file already has.
-spec fn are_real(gaps: Gaps, part: Part) -> Bool {
-  gaps.value == (part.fact is :unknown)
-    and (not gaps.serving_weight or part.weights.serving is none)
-    and (not gaps.density or part.weights.density is none)
+// Two amounts of food are weighed only if they're of different kinds.
+spec fn what_is_lacking(part: Part, unit: NutrientUnit) -> Gaps {
+  :known(value) = part.fact else return Gaps { value: true }
+  (used, basis) = (part.used.unit.dimension, value.basis.unit.dimension)
+  Gaps {
+    serving_weight: used != basis
+      and (used is :servings or basis is :servings)
+      and part.weights.serving is none,
+    density: used != basis
+      and (used is :volume or basis is :volume)
+      and part.weights.density is none,
+    matching_unit: value.unit.dimension != unit.dimension,
+  }
+}
+
+// Nobody is sent to look for a figure that the file has, or that wouldn't help, and nobody who
+// finds all that a refusal asks for is refused again. `weights` and `other_unit` are a second try.
+pub proof fn reasons_are_worth_acting_on(
+  part: Part,
+  unit: NutrientUnit,
+  weights: Weights,
+  other_unit: NutrientUnit,
+) {
+  spec gaps = part.gaps(unit)
+  claim gaps.value == (part.fact is :unknown)
+  claim if gaps.serving_weight { part.weights.serving is none }
+  claim if gaps.density { part.weights.density is none }
+  claim if part.fact is :known(value) and keeps_figures(part.weights, weights) {
+    is_usable(Part { ..part, weights }, other_unit)
+      == ((not gaps.serving_weight or weights.serving is not none)
+        and (not gaps.density or weights.density is not none)
+        and other_unit.dimension == value.unit.dimension)
+  }
+
+  claim if gaps.matching_unit { not is_usable(Part { ..part, weights }, unit) }
+}
+
+spec fn keeps_figures(earlier: Weights, later: Weights) -> Bool {
+  (earlier.serving is none or later.serving == earlier.serving)
+    and (earlier.density is none or later.density == earlier.density)
 }
 
 spec data Ratio { top: Int, bottom: Int }
