@@ -45,3 +45,9 @@ pub fn Catalog.add(edit self, id: IngredientId, take ingredient: Ingredient) -> 
   @ingredients[id] = ingredient
   true
 }
+
+// What's known of the nutrient with this name. One that has no column is unknown.
+pub spec fn Catalog.fact(self, ingredient: Ingredient, nutrient: Str) -> Fact {
+  column = @nutrients.find_where(name => name == nutrient) else return :unknown
+  ingredient.facts.get(column) else :unknown
+}

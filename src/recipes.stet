@@ -54,6 +54,9 @@ pub fn total(
     name == nutrient and every item in items { item.ingredient.facts.get(at) is some(:known(_)) }
   }
 
+  // It's the right total or refusal for these lines, with their own amounts, weights and values.
+  claim is_total_of(result, known, items, nutrient, unit, basis)
+
   column = known.nutrients.find_where(name => name == nutrient)
   parts = items.map(item => Part {
     used: item.used,
@@ -62,4 +65,25 @@ pub fn total(
   })
 
   totals.total(parts, unit, basis)
+}
+
+// ## The rules that the claims state
+
+pub spec fn is_total_of(
+  answer: Total,
+  known: Catalog,
+  items: [Item],
+  nutrient: Str,
+  unit: NutrientUnit,
+  basis: Basis,
+) -> Bool {
+  totals.is_total_of(answer, items.map(item => part_for(item, known, nutrient)), unit, basis)
+}
+
+spec fn part_for(item: Item, known: Catalog, nutrient: Str) -> Part {
+  Part {
+    used: item.used,
+    weights: item.ingredient.weights,
+    fact: known.fact(item.ingredient, nutrient),
+  }
 }

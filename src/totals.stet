@@ -35,18 +35,7 @@ pub fn total(parts: [Part], unit: NutrientUnit, basis: Basis = :whole_recipe) ->
 
   // An unknown never ends up in a total.
   claim if parts.any(part => part.fact is :unknown) { result is :refused(_) }
-  claim (result is :refused(_)) == any part in parts { not is_usable(part, unit) }
-  claim if result is :refused(culprits) { blames_exactly(culprits, parts, unit) }
-  claim (result is :verified_zero)
-    == every part in parts { is_usable(part, unit) and is_verified_zero(part) }
-
-  // The number is the exact total, rounded once.
-  spec exact = exact_total(parts, unit, basis)
-  claim if result is :measured(amount) {
-    amount <= units.max_millionths and fraction.is_nearest(amount, exact.top, exact.bottom)
-  }
-
-  claim if result is :too_large { exact.top > units.max_millionths * exact.bottom }
+  claim is_total_of(result, parts, unit, basis)
 
   culprits = find_culprits(parts, unit)
   if not culprits.is_empty() { return :refused(culprits) }
@@ -119,6 +108,32 @@ fn Part.contribution(self) -> Fraction? {
 
 // ## The rules that the claims state
 // These are worded from the spec, and call none of the code above.
+
+// Whether `total` is the one right answer for these lines.
+pub spec fn is_total_of(total: Total, parts: [Part], unit: NutrientUnit, basis: Basis) -> Bool {
+  can_be_added = every part in parts { is_usable(part, unit) }
+  are_all_zero = every part in parts { is_verified_zero(part) }
+  exact = exact_total(parts, unit, basis)
+  match total {
+    :refused(culprits) => not can_be_added and blames_exactly(culprits, parts, unit)
+    :verified_zero => can_be_added and are_all_zero
+
+    // The number is the exact total, rounded once.
+    :measured(amount) => can_be_added
+      and not are_all_zero
+      and amount <= billion
+      and fraction.is_nearest(amount, exact.top, exact.bottom)
+
+    // Even when it's rounded, it's over the limit.
+    :too_large => can_be_added
+      and not are_all_zero
+      and exact.bottom > 0
+      and 2 * exact.top >= (2 * billion + 1) * exact.bottom
+  }
+}
+
+// In millionths.
+const billion = 1_000_000_000 * 1_000_000
 
 // A value can be added if it's known, and both its unit and its basis can be converted.
 pub spec fn is_usable(part: Part, unit: NutrientUnit) -> Bool {
