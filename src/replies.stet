@@ -17,19 +17,26 @@ table Status    | code: u8 {
 }
 
 pub fn rejected(reason: Rejection, ids: [IngredientId] = []) -> Frame {
+  claim is_rejection(result, reason, ids)
+
   var body: List<u8> = [reason.code, u8(ids.size)]
   for id in ids { body.put_be32(id) }
   Frame { kind: 0xff, body }
 }
 
 pub fn ingredient(id: IngredientId, found: Ingredient, nutrients: [Name]) -> Frame {
+  claim is_lookup_reply(result, id, found, nutrients)
+
   var body = List<u8>()
   body.put_be32(id)
   put_name(edit body, found.name)
   put_weight(edit body, found.weights.serving, per: :serving)
   put_weight(edit body, found.weights.density, per: :milliliter)
   body.put_be16(u16(nutrients.size))
+  spec head = body
   for column, nutrient in nutrients {
+    invariant body == head + named_facts_bytes(nutrients, found.facts, column)
+
     put_name(edit body, nutrient)
     put_fact(edit body, found.facts[column])
   }
@@ -132,6 +139,8 @@ fn gap_bits(gaps: Gaps) -> u8 {
 
 // A serving weight or a density is sent as a fact too, so that it has its unit and basis.
 fn put_weight(edit out: List<u8>, grams: Millionths?, per: FoodUnit) {
+  claim out == old out + weight_bytes(grams, per)
+
   amount = grams else return put_fact(edit out, :unknown)
   basis = Quantity { amount: 1_000_000, unit: per }
   put_fact(edit out, :known(Value { amount: :measured(amount), unit: :gram, basis }))
@@ -166,6 +175,47 @@ fn put_name(edit out: List<u8>, name: Name) {
 }
 
 // ## The layouts that the claims state, from PROTOCOL.md
+
+pub spec fn is_rejection(reply: Frame, reason: Rejection, ids: [IngredientId]) -> Bool {
+  reply.kind == 0xff
+    and reply.body
+      == [reason.code] + big_endian_bytes(ids.size, 1) + ids.flat_map(id => big_endian_bytes(id, 4))
+}
+
+pub spec fn is_lookup_reply(
+  reply: Frame,
+  id: IngredientId,
+  found: Ingredient,
+  nutrients: [Name],
+) -> Bool {
+  reply.kind == 0x81
+    and reply.body
+      == big_endian_bytes(id, 4)
+        + name_bytes(found.name)
+        + weight_bytes(found.weights.serving, :serving)
+        + weight_bytes(found.weights.density, :milliliter)
+        + big_endian_bytes(nutrients.size, 2)
+        + named_facts_bytes(nutrients, found.facts, nutrients.size)
+}
+
+// Each of the first `count` nutrients is followed by its own fact.
+spec fn named_facts_bytes(nutrients: [Name], facts: [Fact], count: Int) -> List<u8> {
+  range_list(0, count).flat_map(at => {
+    if nutrients.get(at) is some(name) and facts.get(at) is some(fact) {
+      name_bytes(name) + fact_bytes(fact)
+    } else {
+      []
+    }
+  })
+}
+
+spec fn name_bytes(name: Name) -> List<u8> { big_endian_bytes(name.size, 1) + name.bytes }
+
+// So many grams per one of `per`.
+spec fn weight_bytes(grams: Millionths?, per: FoodUnit) -> List<u8> {
+  amount = grams else return [0]
+  amount_bytes(2, amount, :gram) + big_endian_bytes(1_000_000, 8) + [per.code]
+}
 
 spec fn fact_bytes(fact: Fact) -> List<u8> {
   :known(value) = fact else return [0]
