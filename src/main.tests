@@ -168,6 +168,19 @@ test "an unknown refuses its own nutrient's total, and its ingredient is named o
   })
 }
 
+test "a reply names the ingredients behind all its refusals, and no others" with scenarios {
+  with_server(() => {
+    lines = [line(1, 1, g), line(4, 1, serving), line(3, 1, ml)]
+    expect send("a", total(lines, [want("energy", kcal), want("fiber", g)])) == totals(
+      [
+        name("energy") + hex("03 01  02 00000003 04"),
+        name("fiber") + hex("03 02  01 00000004 01  02 00000003 04"),
+      ],
+      [id(3) + name("Sugar"), id(4) + name("Stock cube")],
+    )
+  })
+}
+
 test "a nutrient that isn't in the file is unknown in every ingredient" with scenarios {
   with_server(() => {
     expect send("a", total([line(3, 1, g), line(1, 1, g)], [want("iron", mg)])) == totals(

@@ -58,34 +58,63 @@ pub fn matches(page: Page) -> Frame {
 
 // There's one result for each nutrient that the request wants.
 pub fn recipe_totals(request: TotalRequest, items: [Item], results: [Total]) -> Frame {
-  var body: List<u8> = [u8(results.size)], blamed = Map<IngredientId, Name>()
+  claim is_totals_reply(result, request, items, results)
+
+  var body: List<u8> = [u8(results.size)]
   for at, total in results {
+    invariant body == big_endian_bytes(results.size, 1) + results_bytes(request, items, results, at)
+
     put_name(edit body, request.wanted[at].nutrient)
     put_total(edit body, total, request.wanted[at].unit, request.basis, items)
+  }
+
+  blamed = blamed_names(items, results)
+  put_names(edit body, blamed)
+  Frame { kind: 0x82, body }
+}
+
+// An ingredient's name is sent once, however many totals it holds up.
+fn blamed_names(items: [Item], results: [Total]) -> Map<IngredientId, Name> {
+  claim are_the_blamed(result, items, results)
+
+  var blamed = Map<IngredientId, Name>()
+  for done, total in results {
+    invariant has_all_blamed(blamed, items, results[..done])
+    invariant has_only_blamed(blamed, items, results)
+
     :refused(culprits) = total else continue
-    for culprit in culprits {
+    for at, culprit in culprits {
+      invariant has_all_blamed(blamed, items, results[..done])
+      invariant every earlier in culprits[..at] {
+        earlier.line < items.size and blamed.has(items[earlier.line].id)
+      }
+
+      invariant has_only_blamed(blamed, items, results)
+
       item = items[culprit.line]
       if not blamed.has(item.id) { blamed[item.id] = item.ingredient.name }
     }
   }
 
-  // An ingredient's name is sent once, however many totals it holds up.
-  body.push(u8(blamed.size))
-  for id, name in blamed {
-    body.put_be32(id)
-    put_name(edit body, name)
-  }
+  blamed
+}
 
-  Frame { kind: 0x82, body }
+fn put_names(edit out: List<u8>, names: Map<IngredientId, Name>) {
+  claim out == old out + names_bytes(names)
+
+  out.push(u8(names.size))
+  for id, name in names {
+    invariant out + _rest.entry_list()
+        .flat_map(entry => big_endian_bytes(entry.key, 4) + name_bytes(entry.value))
+      == old out + names_bytes(names)
+
+    out.put_be32(id)
+    put_name(edit out, name)
+  }
 }
 
 fn put_total(edit out: List<u8>, total: Total, unit: NutrientUnit, basis: Basis, items: [Item]) {
-  claim match total {
-    :verified_zero => out == old out + amount_bytes(1, 0, unit) + basis_bytes(basis)
-    :measured(amount) => out == old out + amount_bytes(2, amount, unit) + basis_bytes(basis)
-    :refused(culprits) => out == old out + refusal_bytes(culprits, items)
-    :too_large => out == old out + [4]
-  }
+  claim out == old out + total_bytes(total, unit, basis, items)
 
   match total {
     :verified_zero => put_amount(edit out, :verified_zero, 0, unit)
@@ -207,6 +236,76 @@ spec fn named_facts_bytes(nutrients: [Name], facts: [Fact], count: Int) -> List<
       []
     }
   })
+}
+
+pub spec fn is_totals_reply(
+  reply: Frame,
+  request: TotalRequest,
+  items: [Item],
+  results: [Total],
+) -> Bool {
+  reply.kind == 0x82 and any names: Map<IngredientId, Name> {
+    are_the_blamed(names, items, results)
+      and reply.body
+        == big_endian_bytes(results.size, 1)
+          + results_bytes(request, items, results, results.size)
+          + names_bytes(names)
+  }
+}
+
+// Each of the first `count` results is under the name, and in the unit, that was asked for it.
+spec fn results_bytes(
+  request: TotalRequest,
+  items: [Item],
+  results: [Total],
+  count: Int,
+) -> List<u8> {
+  range_list(0, count).flat_map(at => {
+    if request.wanted.get(at) is some(wanted) and results.get(at) is some(total) {
+      name_bytes(wanted.nutrient) + total_bytes(total, wanted.unit, request.basis, items)
+    } else {
+      []
+    }
+  })
+}
+
+// Every ingredient that a refusal mentions is there, under its own name, and no other is.
+spec fn are_the_blamed(names: Map<IngredientId, Name>, items: [Item], results: [Total]) -> Bool {
+  has_all_blamed(names, items, results) and has_only_blamed(names, items, results)
+}
+
+spec fn has_all_blamed(names: Map<IngredientId, Name>, items: [Item], results: [Total]) -> Bool {
+  every line, item in items {
+    if is_blamed(line, results) { names.has(item.id) }
+  }
+}
+
+spec fn has_only_blamed(names: Map<IngredientId, Name>, items: [Item], results: [Total]) -> Bool {
+  every id, name in names {
+    any line, item in items {
+      is_blamed(line, results) and item.id == id and item.ingredient.name == name
+    }
+  }
+}
+
+spec fn is_blamed(line: Int, results: [Total]) -> Bool {
+  any total in results {
+    total is :refused(culprits) and any culprit in culprits { culprit.line == line }
+  }
+}
+
+spec fn names_bytes(names: Map<IngredientId, Name>) -> List<u8> {
+  big_endian_bytes(names.size, 1)
+    + names.entry_list().flat_map(entry => big_endian_bytes(entry.key, 4) + name_bytes(entry.value))
+}
+
+spec fn total_bytes(total: Total, unit: NutrientUnit, basis: Basis, items: [Item]) -> List<u8> {
+  match total {
+    :verified_zero => amount_bytes(1, 0, unit) + basis_bytes(basis)
+    :measured(amount) => amount_bytes(2, amount, unit) + basis_bytes(basis)
+    :refused(culprits) => refusal_bytes(culprits, items)
+    :too_large => [4]
+  }
 }
 
 spec fn name_bytes(name: Name) -> List<u8> { big_endian_bytes(name.size, 1) + name.bytes }
