@@ -17,6 +17,7 @@ pub fn resolve(known: Catalog, lines: [Line]) -> List<Item> fails MissingIngredi
 
   // No line is dropped, or given another's ingredient.
   claim if succeeds { are_resolved(result, lines, known) }
+  claim if fails problem { are_the_missing(problem.ids, lines, known) }
 
   var items = List<Item>(), missing = List<IngredientId>()
   for at, line in lines {
@@ -32,12 +33,18 @@ pub fn resolve(known: Catalog, lines: [Line]) -> List<Item> fails MissingIngredi
   items
 }
 
-spec fn are_resolved(items: [Item], lines: [Line], known: Catalog) -> Bool {
+pub spec fn are_resolved(items: [Item], lines: [Line], known: Catalog) -> Bool {
   items.size == lines.size and every at, line in lines {
     items[at].id == line.id
       and items[at].used == line.used
       and known.ingredients.get(line.id) is some(ingredient)
       and items[at].ingredient == ingredient
+  }
+}
+
+pub spec fn are_the_missing(ids: [IngredientId], lines: [Line], known: Catalog) -> Bool {
+  (every line in lines { known.ingredients.has(line.id) or ids.has(line.id) }) and every id in ids {
+    not known.ingredients.has(id) and lines.any(line => line.id == id)
   }
 }
 

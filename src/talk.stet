@@ -2,11 +2,12 @@
 import net
 import tasks
 import server/listener
-import ./catalog { Catalog }
+import ./catalog { Catalog, IngredientId }
 import ./frames { Frame }
-import ./recipes
+import ./recipes { Item }
 import ./replies
-import ./requests
+import ./requests { TotalRequest }
+import ./totals { Total }
 import ./search
 
 pub const options: listener.Options = listener.Options {
@@ -32,28 +33,36 @@ pub fn handle_connection(edit connection: listener.Connection, known: Catalog) {
 
 // The reply depends on nothing but the catalog and the request's bytes.
 fn answer(known: Catalog, frame: Frame) -> Frame uses tasks {
+  claim if requests.decode(frame) fails reason { replies.is_rejection(result, reason, []) }
+  claim if requests.decode(frame) returns :lookup(id) { answers_lookup(result, known, id) }
+  claim if requests.decode(frame) returns :total(recipe) { answers_recipe(result, known, recipe) }
+
   request = requests.decode(frame) catch reason { return replies.rejected(reason) }
   match request {
     :lookup(id) => {
       found = known.ingredients.get(id) else return replies.rejected(:no_such_ingredient, [id])
       replies.ingredient(id, found, known.nutrients)
     }
-    :total(recipe) => {
-      items = recipes.resolve(known, recipe.lines) catch missing {
-        return replies.rejected(:no_such_ingredient, missing.ids)
-      }
-
-      results = recipe.wanted.map(wanted => {
-        // The hardest request takes a tenth of a second, so other clients get a turn between its
-        // nutrients. A cancel is ignored, since there's so little left to do.
-        _ = tasks.yield_now()
-        recipes.total(known, items, wanted.nutrient, wanted.unit, recipe.basis)
-      })
-
-      replies.recipe_totals(recipe, items, results)
-    }
+    :total(recipe) => answer_recipe(known, recipe)
     :search(skip, text) => replies.matches(search.find(known, text, skip))
   }
+}
+
+fn answer_recipe(known: Catalog, recipe: TotalRequest) -> Frame uses tasks {
+  claim answers_recipe(result, known, recipe)
+
+  items = recipes.resolve(known, recipe.lines) catch missing {
+    return replies.rejected(:no_such_ingredient, missing.ids)
+  }
+
+  results = recipe.wanted.map(wanted => {
+    // The hardest request takes a tenth of a second, so other clients get a turn between its
+    // nutrients. A cancel is ignored, since there's so little left to do.
+    _ = tasks.yield_now()
+    recipes.total(known, items, wanted.nutrient, wanted.unit, recipe.basis)
+  })
+
+  replies.recipe_totals(recipe, items, results)
 }
 
 // The listener calls this whenever a connection ends, unless handle_connection returned normally.
@@ -62,5 +71,41 @@ pub fn send_goodbye(socket: net.Conn, reason: listener.EndReason) {
     :full => _ = Net.write(socket, replies.rejected(:busy).bytes())
     :too_long => _ = Net.write(socket, replies.rejected(:too_long).bytes())
     :draining | :idle | :stopped(_) | :closed | :aborted => {}
+  }
+}
+
+// ## The rules that the claims state
+
+spec fn answers_lookup(reply: Frame, known: Catalog, id: IngredientId) -> Bool {
+  found =
+    known.ingredients.get(id) else return replies.is_rejection(reply, :no_such_ingredient, [id])
+  replies.is_lookup_reply(reply, id, found, known.nutrients)
+}
+
+spec fn answers_recipe(reply: Frame, known: Catalog, recipe: TotalRequest) -> Bool {
+  if recipe.lines.any(line => not known.ingredients.has(line.id)) {
+    return any ids: List<IngredientId> {
+      recipes.are_the_missing(ids, recipe.lines, known)
+        and replies.is_rejection(reply, :no_such_ingredient, ids)
+    }
+  }
+
+  any items: List<Item> {
+    recipes.are_resolved(items, recipe.lines, known) and any results: List<Total> {
+      are_totals_of(results, known, items, recipe)
+        and replies.is_totals_reply(reply, recipe, items, results)
+    }
+  }
+}
+
+// There's one result for each nutrient that was asked for, in its unit and on the request's basis.
+spec fn are_totals_of(
+  results: [Total],
+  known: Catalog,
+  items: [Item],
+  recipe: TotalRequest,
+) -> Bool {
+  results.size == recipe.wanted.size and every at, wanted in recipe.wanted {
+    recipes.is_total_of(results[at], known, items, wanted.nutrient, wanted.unit, recipe.basis)
   }
 }
