@@ -246,6 +246,17 @@ test "a recipe's units, numbers and counts are checked" with scenarios {
   })
 }
 
+test "a recipe with several mistakes gets the error for the first, and its ids come last"
+    with scenarios {
+  with_server(() => {
+    expect send("a", total([line(9, 0, kcal)], [], basis: [2])) == error(7)
+    expect send("a", total([line(9, 1, kcal)], [], basis: [2])) == error(6)
+    expect send("a", total([line(9, 1, g)], [], basis: [2])) == error(8)
+    expect send("a", total([line(9, 1, g)], [want("fiber", ml)], basis: [2])) == error(6)
+    expect send("a", total([line(9, 1, g)], [want("fiber", g)], basis: [2])) == error(2)
+  })
+}
+
 test "a bad request is rejected, and the connection carries on" with scenarios {
   with_server(() => {
     expect send("a", frame(9, [id(1)])) == error(1)

@@ -1,6 +1,7 @@
 // Encodes each kind of reply. PROTOCOL.md has the layouts.
 import ./catalog { Fact, Ingredient, IngredientId, Name, Value }
 import ./frames { Frame }
+import ./layouts { basis_bytes, quantity_bytes, text_bytes }
 import ./recipes { Item }
 import ./requests { Rejection, TotalRequest }
 import ./search { Page }
@@ -105,7 +106,7 @@ fn put_names(edit out: List<u8>, names: Map<IngredientId, Name>) {
   out.push(u8(names.size))
   for id, name in names {
     invariant out + _rest.entry_list()
-        .flat_map(entry => big_endian_bytes(entry.key, 4) + name_bytes(entry.value))
+        .flat_map(entry => big_endian_bytes(entry.key, 4) + text_bytes(entry.value))
       == old out + names_bytes(names)
 
     out.put_be32(id)
@@ -220,7 +221,7 @@ pub spec fn is_lookup_reply(
   reply.kind == 0x81
     and reply.body
       == big_endian_bytes(id, 4)
-        + name_bytes(found.name)
+        + text_bytes(found.name)
         + weight_bytes(found.weights.serving, :serving)
         + weight_bytes(found.weights.density, :milliliter)
         + big_endian_bytes(nutrients.size, 2)
@@ -231,7 +232,7 @@ pub spec fn is_lookup_reply(
 spec fn named_facts_bytes(nutrients: [Name], facts: [Fact], count: Int) -> List<u8> {
   range_list(0, count).flat_map(at => {
     if nutrients.get(at) is some(name) and facts.get(at) is some(fact) {
-      name_bytes(name) + fact_bytes(fact)
+      text_bytes(name) + fact_bytes(fact)
     } else {
       []
     }
@@ -262,7 +263,7 @@ spec fn results_bytes(
 ) -> List<u8> {
   range_list(0, count).flat_map(at => {
     if request.wanted.get(at) is some(wanted) and results.get(at) is some(total) {
-      name_bytes(wanted.nutrient) + total_bytes(total, wanted.unit, request.basis, items)
+      text_bytes(wanted.nutrient) + total_bytes(total, wanted.unit, request.basis, items)
     } else {
       []
     }
@@ -296,7 +297,7 @@ spec fn is_blamed(line: Int, results: [Total]) -> Bool {
 
 spec fn names_bytes(names: Map<IngredientId, Name>) -> List<u8> {
   big_endian_bytes(names.size, 1)
-    + names.entry_list().flat_map(entry => big_endian_bytes(entry.key, 4) + name_bytes(entry.value))
+    + names.entry_list().flat_map(entry => big_endian_bytes(entry.key, 4) + text_bytes(entry.value))
 }
 
 spec fn total_bytes(total: Total, unit: NutrientUnit, basis: Basis, items: [Item]) -> List<u8> {
@@ -307,8 +308,6 @@ spec fn total_bytes(total: Total, unit: NutrientUnit, basis: Basis, items: [Item
     :too_large => [4]
   }
 }
-
-spec fn name_bytes(name: Name) -> List<u8> { big_endian_bytes(name.size, 1) + name.bytes }
 
 // So many grams per one of `per`.
 spec fn weight_bytes(grams: Millionths?, per: FoodUnit) -> List<u8> {
@@ -326,15 +325,6 @@ spec fn fact_bytes(fact: Fact) -> List<u8> {
 
 spec fn amount_bytes(status: u8, millionths: Int, unit: NutrientUnit) -> List<u8> {
   [status] + big_endian_bytes(millionths, 8) + [unit.code]
-}
-
-spec fn quantity_bytes(quantity: Quantity) -> List<u8> {
-  big_endian_bytes(quantity.amount, 8) + [quantity.unit.code]
-}
-
-spec fn basis_bytes(basis: Basis) -> List<u8> {
-  :portion(portion) = basis else return [0]
-  [1] + quantity_bytes(portion.size) + quantity_bytes(portion.made)
 }
 
 spec fn refusal_bytes(culprits: [Culprit], items: [Item]) -> List<u8> {

@@ -2,6 +2,7 @@
 import cursor
 import ./catalog { IngredientId, Name }
 import ./frames { Frame }
+import ./layouts { basis_bytes, quantity_bytes, text_bytes }
 import ./recipes { Line }
 import ./totals { Basis, Portion }
 import ./units { FoodUnit, Millionths, NutrientUnit, Quantity, Unit }
@@ -25,6 +26,12 @@ pub table Rejection   | code: u8 {
 }
 
 pub fn decode(frame: Frame) -> Request {
+  // A request is only ever read from its own bytes, and those are never refused.
+  claim if succeeds { spells(frame, result) }
+  claim every sent: Request {
+    if spells(frame, sent) { succeeds and result == sent }
+  }
+
   var input = cursor.new(frame.body)
   request = read_request(frame.kind, edit input) catch cursor.Error(_) { fail Rejection.malformed }
   if not input.is_at_end() { fail Rejection.malformed }
@@ -41,22 +48,104 @@ fn read_request(kind: u8, edit input: cursor.Cursor) -> Request {
 }
 
 fn read_total(edit input: cursor.Cursor) -> TotalRequest {
-  var lines = List<Line>(), wanted = List<Wanted>()
-  for _ in 0..read_count(edit input) {
-    id = input.be32()
-    lines.push(Line { id, used: read_quantity(edit input) })
+  claim if succeeds {
+    old input.rest == recipe_bytes(result) + input.rest and has_valid_counts(result)
   }
 
-  for _ in 0..read_count(edit input) {
-    nutrient = Name.of(read_text(edit input)) else fail Rejection.malformed
-    unit = NutrientUnit.of(read_unit(edit input)) else fail Rejection.bad_unit
-    wanted.push(Wanted { nutrient, unit })
+  claim every sent: TotalRequest {
+    if (old input.rest).starts_with(recipe_bytes(sent)) and has_valid_counts(sent) {
+      succeeds and result == sent
+    }
   }
 
+  lines = read_lines(edit input)
+  wanted = read_nutrients(edit input)
   TotalRequest { lines, wanted, basis: read_basis(edit input) }
 }
 
+fn read_lines(edit input: cursor.Cursor) -> List<Line> {
+  claim if succeeds {
+    old input.rest == lines_bytes(result) + input.rest and 1 <= result.size <= 255
+  }
+
+  claim every sent: List<Line> {
+    if (old input.rest).starts_with(lines_bytes(sent)) and 1 <= sent.size <= 255 {
+      succeeds and result == sent
+    }
+  }
+
+  count = read_count(edit input)
+  var found = List<Line>()
+  for at in 0..count {
+    invariant found.size == at
+      and old input.rest == big_endian_bytes(count, 1) + found.flat_map(line_bytes) + input.rest
+    invariant every sent: List<Line> {
+      if (old input.rest).starts_with(lines_bytes(sent)) and 1 <= sent.size <= 255 {
+        count == sent.size and found == sent[..at]
+      }
+    }
+
+    found.push(read_line(edit input))
+  }
+
+  found
+}
+
+fn read_line(edit input: cursor.Cursor) -> Line {
+  claim if succeeds { old input.rest == line_bytes(result) + input.rest }
+  claim every sent: Line {
+    if (old input.rest).starts_with(line_bytes(sent)) { succeeds and result == sent }
+  }
+
+  id = input.be32()
+  Line { id, used: read_quantity(edit input) }
+}
+
+fn read_nutrients(edit input: cursor.Cursor) -> List<Wanted> {
+  claim if succeeds {
+    old input.rest == nutrients_bytes(result) + input.rest and 1 <= result.size <= 255
+  }
+
+  claim every sent: List<Wanted> {
+    if (old input.rest).starts_with(nutrients_bytes(sent)) and 1 <= sent.size <= 255 {
+      succeeds and result == sent
+    }
+  }
+
+  count = read_count(edit input)
+  var found = List<Wanted>()
+  for at in 0..count {
+    invariant found.size == at
+      and old input.rest == big_endian_bytes(count, 1) + found.flat_map(nutrient_bytes) + input.rest
+    invariant every sent: List<Wanted> {
+      if (old input.rest).starts_with(nutrients_bytes(sent)) and 1 <= sent.size <= 255 {
+        count == sent.size and found == sent[..at]
+      }
+    }
+
+    found.push(read_nutrient(edit input))
+  }
+
+  found
+}
+
+fn read_nutrient(edit input: cursor.Cursor) -> Wanted {
+  claim if succeeds { old input.rest == nutrient_bytes(result) + input.rest }
+  claim every sent: Wanted {
+    if (old input.rest).starts_with(nutrient_bytes(sent)) { succeeds and result == sent }
+  }
+
+  nutrient = Name.of(read_text(edit input)) else fail Rejection.malformed
+  unit = NutrientUnit.of(read_unit(edit input)) else fail Rejection.bad_unit
+  Wanted { nutrient, unit }
+}
+
 fn read_basis(edit input: cursor.Cursor) -> Basis {
+  claim if succeeds { old input.rest == basis_bytes(result) + input.rest }
+  claim every sent: Basis {
+    if (old input.rest).starts_with(basis_bytes(sent)) { succeeds and result == sent }
+  }
+
   match input.u8() {
     0 => :whole_recipe
     1 => {
@@ -79,15 +168,68 @@ fn read_count(edit input: cursor.Cursor) -> Int {
 }
 
 fn read_text(edit input: cursor.Cursor) -> Text {
+  claim if succeeds {
+    old input.rest == text_bytes(result) + input.rest and result.size <= 255
+  }
+
+  claim every sent: Text {
+    if (old input.rest).starts_with(text_bytes(sent)) and sent.size <= 255 {
+      succeeds and result == sent
+    }
+  }
+
   size = input.u8()
   copy (input.bytes(size).utf8() else fail Rejection.malformed)
 }
 
 fn read_quantity(edit input: cursor.Cursor) -> Quantity {
+  claim if succeeds { old input.rest == quantity_bytes(result) + input.rest }
+  claim every sent: Quantity {
+    if (old input.rest).starts_with(quantity_bytes(sent)) { succeeds and result == sent }
+  }
+
   amount = Millionths.of(input.be64()) else fail Rejection.bad_number
   Quantity { amount, unit: FoodUnit.of(read_unit(edit input)) else fail Rejection.bad_unit }
 }
 
 fn read_unit(edit input: cursor.Cursor) -> Unit {
   units.from_code(input.u8()) else fail Rejection.bad_unit
+}
+
+// ## The layouts that the claims state, from PROTOCOL.md
+
+// Whether `frame` is how a client writes `request`.
+pub spec fn spells(frame: Frame, request: Request) -> Bool {
+  match request {
+    :lookup(id) => frame.kind == 1 and frame.body == big_endian_bytes(id, 4)
+    :total(recipe) =>
+      frame.kind == 2 and has_valid_counts(recipe) and frame.body == recipe_bytes(recipe)
+    :search(skip, text) => frame.kind == 3
+      and text.size <= 255
+      and frame.body == big_endian_bytes(skip, 4) + text_bytes(text)
+  }
+}
+
+spec fn has_valid_counts(recipe: TotalRequest) -> Bool {
+  1 <= recipe.lines.size <= 255 and 1 <= recipe.wanted.size <= 255
+}
+
+spec fn recipe_bytes(recipe: TotalRequest) -> List<u8> {
+  lines_bytes(recipe.lines) + nutrients_bytes(recipe.wanted) + basis_bytes(recipe.basis)
+}
+
+spec fn lines_bytes(lines: [Line]) -> List<u8> {
+  big_endian_bytes(lines.size, 1) + lines.flat_map(line_bytes)
+}
+
+spec fn line_bytes(line: Line) -> List<u8> {
+  big_endian_bytes(line.id, 4) + quantity_bytes(line.used)
+}
+
+spec fn nutrients_bytes(wanted: [Wanted]) -> List<u8> {
+  big_endian_bytes(wanted.size, 1) + wanted.flat_map(nutrient_bytes)
+}
+
+spec fn nutrient_bytes(wanted: Wanted) -> List<u8> {
+  text_bytes(wanted.nutrient) + [wanted.unit.code]
 }
