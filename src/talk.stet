@@ -22,6 +22,37 @@ pub const options: listener.Options = listener.Options {
 }
 
 pub fn handle_connection(edit connection: listener.Connection, known: Catalog) {
+  // What's sent is the answer to the request that was just read.
+  claim before answer(facts, request) {
+    identical(facts, known) and last frames.read returned some(request)
+  }
+
+  claim before listener.Connection.send(_, bytes) {
+    last answer returned reply and bytes == frames.layout(reply)
+  }
+
+  // Each request gets one reply, before the next is read.
+  claim before frames.read(_) {
+    listener.Connection.send.calls.size == frames.read.calls.size
+      and answer.calls.size == frames.read.calls.size
+  }
+
+  claim before listener.Connection.send(_, _) {
+    listener.Connection.send.calls.size + 1 == frames.read.calls.size
+      and answer.calls.size == frames.read.calls.size
+  }
+
+  claim never uses network except [frames.read, listener.Connection.send]
+
+  // No byte is lost between requests.
+  claim before frames.read(reading) {
+    reading.consumed == old connection.consumed
+      or any frames.read(earlier) returned _ { earlier.consumed == reading.consumed }
+  }
+
+  // It only hangs up on another protocol.
+  claim if succeeds { last frames.read returned none }
+
   loop {
     connection.mark_idle()  // A shutdown doesn't wait for a connection that is between requests.
 
