@@ -2,6 +2,7 @@
 // hand from PROTOCOL.md, and use none of the server's encoders.
 import codec
 import tasks
+import server/listener
 import server/scenarios { checkpoint, close, send_sigterm, wait, write_bytes }
 
 const pantry = """
@@ -356,6 +357,40 @@ test "a client that leaves partway through a request affects nobody" with scenar
     expect send("b", lookup(2)[..8]).is_empty()
     close("b")
     expect send("b", lookup(1)) == expected
+  })
+}
+
+// A scene's machine has room for thousands of clients, so this is the server with room for two.
+// test/busy.py fills the real one.
+fn serve_two_clients() -> u8 {
+  known = facts_file.parse(pantry) catch _ { panic("the pantry is valid") }
+  has_listened = listener.serve(
+    "127.0.0.1",
+    8090,
+    listener.Options { ..talk.options, max_connections: 2 },
+    _ => {},
+    connection => talk.handle_connection(edit connection, known),
+    talk.send_goodbye,
+  )
+  if has_listened { 0 } else { 1 }
+}
+
+test "a full server says that it's too busy, and goes on serving the clients that it has"
+    with scenarios {
+  scenarios.run(serve_two_clients, () => {
+    expected = send("a", lookup(1))
+    expect expected.contains(name("Flour"))
+    expect send("b", lookup(1) + lookup(1)[..7]) == expected
+
+    reply = write_bytes("c", each(lookup(1), lookup(1)[..7], hex("")), 1s)
+    expect reply.bytes() == hex("f1 ff 00000002 04 00")
+    expect reply.is_closed()
+
+    expect send("a", lookup(1)) == expected
+    expect send("b", lookup(1)[7..]) == expected
+    close("a")
+    wait(1s)
+    expect send("d", lookup(1)) == expected
   })
 }
 

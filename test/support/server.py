@@ -13,13 +13,13 @@ ADDRESS = ("127.0.0.1", int(os.environ["PORT"]))
 
 
 @contextlib.contextmanager
-def serving(headings, rows):
+def serving(headings, rows, before_start=None):
     with open("facts.csv", "w", newline="", encoding="utf-8") as file:
         writer = csv.writer(file)
         writer.writerow(["id", "name", "basis", "serving_g", "density_g_per_ml", *headings])
         writer.writerows(rows)
     command = [os.environ["PROGRAM"], "--listen", "%s:%d" % ADDRESS, "--facts", "facts.csv"]
-    with subprocess.Popen(command, stdout=subprocess.PIPE) as process:
+    with subprocess.Popen(command, stdout=subprocess.PIPE, preexec_fn=before_start) as process:
         try:
             assert process.stdout.readline().startswith(b"listening")
             yield process
