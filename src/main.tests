@@ -339,6 +339,18 @@ test "requests get the same replies wherever they are split" with scenarios {
   })
 }
 
+test "a frame that ends the connection doesn't lose or overtake the replies before it"
+    with scenarios {
+  with_server(() => {
+    (ending, goodbye) = each((hex("f1 01 00010001"), error(3)), (hex("47"), hex("")))
+    expected = send("alone", lookup(1)) + goodbye
+    stream = lookup(1) + ending
+    for at in 0..stream.size {
+      expect send("cut {at}", stream[..at]) + send("cut {at}", stream[at..]) == expected
+    }
+  })
+}
+
 test "clients that send pieces at the same time each get their own reply" with scenarios {
   with_server(() => {
     requests = mixed_requests()
