@@ -31,6 +31,11 @@ test "a blank cell is unknown, and only the word zero is a verified zero" {
   }
 }
 
+test "a serving weight or a density is either above zero or unknown" {
+  expect parse_weight(each("", "unknown")) is none
+  expect parse_weight(each("0", "0.0", "zero", "-1", "30 g")) fails :bad_number
+}
+
 test "a cell may have its own unit and basis" {
   serving = Quantity { amount: 1_000_000, unit: :serving }
   expect sodium("2 g per 1 serving")

@@ -41,10 +41,27 @@ pub fn from_symbol(symbol: Str) -> Unit? { Unit.all.first_where(unit => unit.sym
 type SixPlaces = Decimal(6)
 
 // Returns none for a number that's out of range, or that would have to be rounded.
-pub fn parse_number(text: Str) -> Millionths? { Millionths.of((try SixPlaces.read(text)).units) }
+pub fn parse_number(text: Str) -> Millionths? {
+  claim every number: Millionths { (result == number) == spells_number(text, number) }
+
+  Millionths.of((try SixPlaces.read(text)).units)
+}
 
 // Reads text such as "100 g".
 pub fn parse_quantity(text: Str) -> Quantity? {
+  claim every quantity: Quantity { (result == quantity) == spells_quantity(text, quantity) }
+
   [number, symbol] = text.words().list() else return none
   Quantity { amount: try parse_number(number), unit: try FoodUnit.of(try from_symbol(symbol)) }
+}
+
+// ## The formats that the claims state
+
+pub spec fn spells_number(text: Str, millionths: Int) -> Bool {
+  SixPlaces.read(text) is some(number) and number.units == millionths
+}
+
+pub spec fn spells_quantity(text: Str, quantity: Quantity) -> Bool {
+  words = text.words().list()
+  words.size == 2 and spells_number(words[0], quantity.amount) and words[1] == quantity.unit.symbol
 }
