@@ -30,10 +30,25 @@ pub Mistake is Shown {
 data NutrientColumn { heading: Text, name: Name, unit: NutrientUnit }
 
 pub fn parse(text: Str) -> Catalog {
+  claim if succeeds and csv.rows(text, ',') returns cells { spells_catalog(cells, result) }
+
   var rows = csv.named_reader(text, ',')
   columns = nutrient_columns(rows.names)
   var known = Catalog.new(columns.map(column => column.name))
+  spec all_rows = csv.table_of(csv.without_bom(text, true), ',')
+  spec headings = rows.names
+  prove headings.size > 0
+  prove all_rows.size > 0 and all_rows[1..] == csv.table_of(rows.remaining(), ',')
+  prove if csv.rows(text, ',') returns cells { cells[0] == headings }
   while rows.next() {
+    invariant rows.names == headings and not rows.is_exact() and rows.separator_byte() == ','
+    invariant known.ingredients.size < all_rows.size
+      and all_rows[known.ingredients.size + 1..] == csv.table_of(rows.remaining(), ',')
+    invariant if csv.rows(text, ',') returns cells {
+      has_rows(known, headings, cells[1..known.ingredients.size + 1], columns)
+    }
+
+    prove if csv.rows(text, ',') returns cells { cells.get(known.ingredients.size + 1) == rows.row }
     if not known.add(read_cell(rows, "id", parse_id), read_ingredient(rows, columns)) {
       fail Mistake { line: rows.line, column: "id", problem: :repeated_id }
     }
@@ -43,12 +58,16 @@ pub fn parse(text: Str) -> Catalog {
 }
 
 fn nutrient_columns(headings: [Text]) -> List<NutrientColumn> {
+  claim if succeeds { are_columns_of(result, headings) }
+
   for column in fixed_columns {
     if not headings.has(column) { fail Mistake { line: 1, column, problem: :missing_column } }
   }
 
   var columns = List<NutrientColumn>()
-  for heading in headings {
+  for at, heading in headings {
+    invariant are_columns_of(columns, headings[..at])
+
     if fixed_columns.has(heading) { continue }
     column = parse_heading(heading)
       else fail Mistake { line: 1, column: heading, problem: :bad_heading }
@@ -68,6 +87,8 @@ fn nutrient_columns(headings: [Text]) -> List<NutrientColumn> {
 
 // Reads a heading such as "sodium (mg)".
 fn parse_heading(heading: Str) -> NutrientColumn? {
+  claim if result is some(column) { column.heading == heading and is_headed(column) }
+
   (name, symbol) = (try heading.trim().strip_suffix(")")).cut_last('(')
   NutrientColumn {
     heading,
@@ -77,6 +98,8 @@ fn parse_heading(heading: Str) -> NutrientColumn? {
 }
 
 fn read_ingredient(row: csv.Reader, columns: [NutrientColumn]) -> Ingredient {
+  claim if succeeds { spells_ingredient(row.names, row.row, result, columns) }
+
   basis = read_cell(row, "basis", parse_basis)
   Ingredient(
     name: read_cell(row, "name", parse_name),
@@ -84,10 +107,16 @@ fn read_ingredient(row: csv.Reader, columns: [NutrientColumn]) -> Ingredient {
       serving: read_cell(row, "serving_g", parse_weight),
       density: read_cell(row, "density_g_per_ml", parse_weight),
     },
-    facts: columns.map(column => {
-      read_cell(row, column.heading, cell => parse_fact(cell, column.unit, basis))
-    }),
+    facts: columns.map(column => read_fact(row, column, basis)),
   )
+}
+
+fn read_fact(row: csv.Reader, column: NutrientColumn, basis: Quantity) -> Fact {
+  claim if succeeds {
+    spells_fact(cell_under(column.heading, row.names, row.row), result, column.unit, basis)
+  }
+
+  read_cell(row, column.heading, cell => parse_fact(cell, column.unit, basis))
 }
 
 // Parses one cell of the current row, and adds its place in the file to any problem.
@@ -159,6 +188,78 @@ fn parse_unit(symbol: Str, column_unit: NutrientUnit) -> NutrientUnit {
 }
 
 // ## The format that the claims state, from README.md
+
+spec fn spells_catalog(rows: [List<Text>], known: Catalog) -> Bool {
+  rows.size > 0 and any columns: List<NutrientColumn> {
+    are_columns_of(columns, rows[0]) and has_rows(known, rows[0], rows[1..], columns)
+  }
+}
+
+// The catalog has these nutrients, and an ingredient for each row, in order, and nothing else.
+spec fn has_rows(
+  known: Catalog,
+  headings: [Text],
+  rows: [List<Text>],
+  columns: [NutrientColumn],
+) -> Bool {
+  entries = known.ingredients.entry_list()
+  known.nutrients == columns.map(column => column.name)
+    and entries.size == rows.size
+    and every at, row in rows {
+      cell_under("id", headings, row).parse_digits(10) == Int(entries[at].key)
+        and spells_ingredient(headings, row, entries[at].value, columns)
+    }
+}
+
+// Each heading that isn't a fixed one is a nutrient, in the file's order, and no two share a name.
+spec fn are_columns_of(columns: [NutrientColumn], headings: [Text]) -> Bool {
+  columns.map(column => column.heading) == headings.filter(heading => not is_fixed(heading))
+    and every at, column in columns {
+      is_headed(column) and every earlier in 0..at { columns[earlier].name != column.name }
+    }
+}
+
+spec fn is_fixed(heading: Str) -> Bool {
+  heading == "id"
+    or heading == "name"
+    or heading == "basis"
+    or heading == "serving_g"
+    or heading == "density_g_per_ml"
+}
+
+// The heading is the nutrient's name, and then its unit in parentheses.
+spec fn is_headed(column: NutrientColumn) -> Bool {
+  heading = column.heading.trim()
+  ending = "(".bytes + column.unit.symbol.bytes + ")".bytes
+  heading.ends_with(ending) and heading[..heading.size - ending.size].trim() == column.name
+}
+
+// Each figure comes from this row, and from the cell under its own heading.
+spec fn spells_ingredient(
+  headings: [Text],
+  row: [Text],
+  ingredient: Ingredient,
+  columns: [NutrientColumn],
+) -> Bool {
+  cell_under("name", headings, row) == ingredient.name
+    and spells_weight(cell_under("serving_g", headings, row), ingredient.weights.serving)
+    and spells_weight(cell_under("density_g_per_ml", headings, row), ingredient.weights.density)
+    and ingredient.facts.size == columns.size
+    and units.parse_quantity(cell_under("basis", headings, row)) is some(basis)
+    and every at, column in columns {
+      spells_fact(
+        cell_under(column.heading, headings, row),
+        ingredient.facts[at],
+        column.unit,
+        basis,
+      )
+    }
+}
+
+spec fn cell_under(heading: Str, headings: [Text], row: [Text]) -> Str {
+  at = headings.find_where(each => each == heading) else return ""
+  (row.get(at) else "").trim()
+}
 
 spec fn spells_weight(cell: Str, weight: Millionths?) -> Bool {
   grams = weight else return cell == "" or cell == "unknown"

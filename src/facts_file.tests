@@ -20,6 +20,36 @@ test "ingredients are read by their columns' names" {
   }
 }
 
+test "a cell stays with its column and its row, wherever the fixed columns are" {
+  file = """
+    fat (g),id,salt (mg),name,basis,energy (kJ),density_g_per_ml,serving_g,iron (mcg)
+    ,2,zero,"Two
+    lines",100 g,5,,,unknown
+
+    7,1,,One,1 l,unknown,,,zero
+    """
+  text = each("", "\u{feff}") + file.replace("\n", each("\n", "\r\n"))
+  known = parse(text)
+  liter = Quantity { amount: 1_000_000, unit: :liter }
+  expect known.nutrients == ["fat", "salt", "energy", "iron"]
+  expect known.ingredients.keys() == [2, 1]
+  expect known.ingredients[2].facts == [
+    :unknown,
+    :known(Value { amount: :verified_zero, unit: :milligram, basis: hundred_grams }),
+    :known(Value { amount: :measured(5_000_000), unit: :kilojoule, basis: hundred_grams }),
+    :unknown,
+  ]
+  expect known.ingredients[1].facts == [
+    :known(Value { amount: :measured(7_000_000), unit: :gram, basis: liter }),
+    :unknown,
+    :unknown,
+    :known(Value { amount: :verified_zero, unit: :microgram, basis: liter }),
+  ]
+
+  // The claim on `parse` is about the files that this reads.
+  expect csv.rows(text, ',').size == 3
+}
+
 test "a blank cell is unknown, and only the word zero is a verified zero" {
   expect sodium(each("", " ", "unknown")) == :unknown
   expect sodium("zero")
