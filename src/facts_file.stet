@@ -32,16 +32,25 @@ data NutrientColumn { heading: Text, name: Name, unit: NutrientUnit }
 pub fn parse(text: Str) -> Catalog {
   claim if succeeds and csv.rows(text, ',') returns cells { spells_catalog(cells, result) }
 
+  // So the claim above leaves out no file that's accepted.
+  claim if succeeds { csv.rows(text, ',') never fails }
+
   var rows = csv.named_reader(text, ',')
   columns = nutrient_columns(rows.names)
   var known = Catalog.new(columns.map(column => column.name))
   spec all_rows = csv.table_of(csv.without_bom(text, true), ',')
+  spec limit = rows.max_cells
   spec headings = rows.names
   prove headings.size > 0
   prove all_rows.size > 0 and all_rows[1..] == csv.table_of(rows.remaining(), ',')
   prove if csv.rows(text, ',') returns cells { cells[0] == headings }
   while rows.next() {
     invariant rows.names == headings and not rows.is_exact() and rows.separator_byte() == ','
+    invariant if csv.is_table(rows.remaining(), ',', rows.max_cells) {
+      csv.is_table(csv.without_bom(text, true), ',', rows.max_cells)
+    }
+
+    invariant rows.max_cells == limit
     invariant known.ingredients.size < all_rows.size
       and all_rows[known.ingredients.size + 1..] == csv.table_of(rows.remaining(), ',')
     invariant if csv.rows(text, ',') returns cells {

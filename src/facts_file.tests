@@ -45,9 +45,6 @@ test "a cell stays with its column and its row, wherever the fixed columns are" 
     :unknown,
     :known(Value { amount: :verified_zero, unit: :microgram, basis: liter }),
   ]
-
-  // The claim on `parse` is about the files that this reads.
-  expect csv.rows(text, ',').size == 3
 }
 
 test "a blank cell is unknown, and only the word zero is a verified zero" {
