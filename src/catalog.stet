@@ -30,6 +30,7 @@ pub type Catalog {
   pub readonly nutrients: List<Name>,
   pub readonly ingredients: Map<IngredientId, Ingredient> = Map(),
 } where nutrients.size <= max_nutrients
+  claim every _, ingredient in @ingredients { ingredient.facts.size == @nutrients.size }
 
 pub fn Catalog.new(take nutrients: List<Name>) -> Catalog {
   require nutrients.size <= max_nutrients

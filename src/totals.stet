@@ -96,6 +96,11 @@ fn add_up(parts: [Part]) -> Fraction {
 fn Part.contribution(self) -> Fraction? {
   claim if result is some(amount) { is_exactly(amount, exact_contribution(self)) }
 
+  // A line that has no gaps can always be added, so `add_up` doesn't panic for one.
+  claim every unit: NutrientUnit {
+    if @gaps(unit) == Gaps {} { result is not none }
+  }
+
   :known(value) = @fact else return none
   amount = match value.amount {
     :verified_zero => 0
