@@ -38,6 +38,9 @@ pub fn parse(text: Str) -> Catalog {
   var rows = csv.named_reader(text, ',')
   columns = nutrient_columns(rows.names)
   var known = Catalog.new(columns.map(column => column.name))
+
+  // The proof follows the reader through the file: it has read the header, and then one row for
+  // each ingredient so far.
   spec all_rows = csv.table_of(csv.without_bom(text, true), ',')
   spec limit = rows.max_cells
   spec headings = rows.names

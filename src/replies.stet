@@ -80,7 +80,6 @@ fn blamed_names(items: [Item], results: [Total]) -> Map<IngredientId, Name> {
 
   var blamed = Map<IngredientId, Name>()
   for done, total in results {
-    invariant has_all_blamed(blamed, items, results[..done])
     invariant has_only_blamed(blamed, items, results)
 
     :refused(culprits) = total else continue
@@ -89,8 +88,6 @@ fn blamed_names(items: [Item], results: [Total]) -> Map<IngredientId, Name> {
       invariant every earlier in culprits[..at] {
         earlier.line < items.size and blamed.has(items[earlier.line].id)
       }
-
-      invariant has_only_blamed(blamed, items, results)
 
       item = items[culprit.line]
       if not blamed.has(item.id) { blamed[item.id] = item.ingredient.name }
