@@ -36,12 +36,35 @@ It's CSV in UTF-8, with a row for each ingredient, as in examples/facts.csv. It'
 A number is from 0.000001 to 1000000000, with at most six decimal places. PROTOCOL.md lists the units, whose case matters.
 
 ## What's proved
-- A nutrient gets a total only if the loaded facts have its value for every ingredient in the recipe.
-- Given each line's value, a total is refused exactly when one is unknown or can't be converted. The refusal lists every such line, and no other.
+The proofs run from the file's text and a request's bytes to the reply's bytes. They take Stet's own libraries, such as those for CSV, decimals and sockets, as given. They're about calls that return, so they don't rule out a panic.
+
+**The facts file,** if it's accepted (`facts_file.parse`):
+- Each row becomes one ingredient, and each nutrient's heading one nutrient. Nothing else is added, and no two nutrients share a name.
+- Every figure comes from its own row and column, with the number, unit and basis that were written for it.
+- A blank or `unknown` cell is unknown. Only the word `zero` is a verified zero, and a `0` never becomes a value.
+
+**A request** (`frames.read`, `requests.decode`, `talk.handle_connection`):
+- It's exactly the next frame of the stream, however that was split. A frame is turned away only for a wrong marker or a body over 65,536 bytes, or if reading the connection fails.
+- It's decoded as just what its bytes say, and one that follows PROTOCOL.md is never refused at that step.
+- Its answer is sent, once, before the next request is read.
+
+**A lookup or a total** (`talk.answer`):
+- A lookup gives that ingredient's name, weights and facts as they were loaded, each fact under its own nutrient's name.
+- A recipe gets one result for each nutrient that it asks for, in order and under that nutrient's name. Each line counts with its own amount, and its own ingredient's value and weights.
+- A total is refused exactly when a line's value is unknown or can't be converted. The refusal lists every such line, in order, and no other.
+- A line's reasons are just those that apply. A serving weight or a density is asked for only if it's missing and the line can't be added without it.
+- The reply names each ingredient that a refusal mentions, once, and no other.
 - A total is a verified zero exactly when all its values are, and all can be converted.
-- Any other total that's given is the exact sum, in the unit and on the basis asked for, rounded once. One that's called too large really is over a billion units.
-- When a fact or a total is written into a reply, a number has its unit and basis, and an unknown or a refused total has no amount.
-- A request that's read is exactly the next frame of the stream, however that was split.
+- Any other total is the exact sum, in the unit and on the basis asked for, rounded once. It's called too large exactly when that's over a billion units.
+- Every amount has its unit and basis, and an unknown or a refused total has no amount.
+- A request with ids that aren't in the file gets an error that lists those ids, and no others.
 
 ## What's only tested
-Reading the facts file, the units' sizes and codes, decoding a request's fields, handing each line's value and weights to the sum, the bits that give a refusal's reasons, putting a reply's parts together (including the ingredients' names), error replies, search, and that nothing panics. The built server is compared with an independent model on 5,000 random recipes, and is sent the largest requests. The reply for a server that's too busy isn't tested.
+- **The tables and limits that the claims share with the code:** each unit's size, kind, code and symbol, the errors' codes, and the limits on a number that's read and on a name.
+- **That a valid file is accepted.** That's proved only of each weight's and nutrient's cell. What's said about a mistake in the file is tested too.
+- **Which error an invalid request gets,** and the replies for a frame that's too long and a server that's too busy.
+- **Search,** once its request is decoded.
+- **Starting and stopping,** including that `main` serves the file that it was given.
+- **That nothing panics.** That a count fits its field in a reply is checked at run time, and a panic would end only that connection.
+
+The built server is compared with an independent model on 5,000 random recipes, is sent the largest requests, and is filled with clients.

@@ -7,8 +7,8 @@ import ./frames { Frame }
 import ./recipes { Item }
 import ./replies
 import ./requests { TotalRequest }
-import ./totals { Total }
 import ./search
+import ./totals { Total }
 
 pub const options: listener.Options = listener.Options {
   shutdown_timeout: 4s,
