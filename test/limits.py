@@ -1,6 +1,10 @@
 #!/usr/bin/env python3
-"""Sends the built server the largest request of each kind, and the ones with the largest replies."""
+"""Sends the built server the largest request of each kind, and the ones with the largest replies.
+
+Then it stops the server while that has far more work in hand than a shutdown has time for.
+"""
 import concurrent.futures
+import threading
 import time
 
 from support.server import ADDRESS, client, decimal, serving
@@ -26,7 +30,16 @@ def row(id):
     return [id, name(id), f"{large} l", large, large, *["1"] * len(NUTRIENTS)]
 
 
-with serving([f"{nutrient} (g)" for nutrient in NUTRIENTS], map(row, range(255))):
+class CrowdClient(client.Client):
+    COUNT = 300
+    all_sent = threading.Barrier(COUNT + 1, timeout=60)
+
+    def send(self, request):
+        super().send(request)
+        self.all_sent.wait()
+
+
+with serving([f"{nutrient} (g)" for nutrient in NUTRIENTS], map(row, range(255))) as process:
     server = client.Client(*ADDRESS)
     facts = timed("widest lookup", server.lookup, 0)[3]
     assert facts == [(nutrient, ("measured", (10**6, "g"), (MOST, "l"))) for nutrient in NUTRIENTS]
@@ -54,3 +67,15 @@ with serving([f"{nutrient} (g)" for nutrient in NUTRIENTS], map(row, range(255))
         time.sleep(0.1)
         assert timed("search beside eight of the hardest totals", server.search, name(7))[0] == 1
         assert all(future.result() == sums for future in hard)
+
+    with concurrent.futures.ThreadPoolExecutor(CrowdClient.COUNT) as pool:
+        crowd = [CrowdClient(*ADDRESS) for _ in range(CrowdClient.COUNT)]
+        hard = [pool.submit(each.total, lines, wanted) for each in crowd]
+        CrowdClient.all_sent.wait()
+        process.terminate()
+
+        # The limit is 4 s, and the rest allows for a busy machine.
+        assert timed("shutdown during the hardest totals", process.wait, 10) == 0
+
+        # A client gets its whole answer, or its connection is closed.
+        assert all(isinstance(future.exception(), EOFError) or future.result() == sums for future in hard)
