@@ -44,6 +44,11 @@ pub fn handle_connection(edit connection: listener.Connection, known: Catalog) {
 
   claim never uses network except [frames.read, listener.Connection.send]
 
+  // However many requests are in hand, a shutdown waits for at most one nutrient's total of each.
+  claim before totals.total(_, _, _) {
+    last wait_for_turn returned true and totals.total.calls.size < wait_for_turn.calls.size
+  }
+
   // No byte is lost between requests.
   claim before frames.read(reading) {
     reading.consumed == old connection.consumed
@@ -89,12 +94,16 @@ fn answer_recipe(known: Catalog, recipe: TotalRequest) -> Frame uses tasks {
   results = recipe.wanted.map(wanted => {
     // The hardest request takes a tenth of a second, so other clients get a turn between its
     // nutrients. A cancel is ignored, since there's so little left to do.
-    _ = tasks.yield_now()
+    _ = wait_for_turn()
     recipes.total(known, items, wanted.nutrient, wanted.unit, recipe.basis)
   })
 
   replies.recipe_totals(recipe, items, results)
 }
+
+// Lets other clients run, and returns false once a shutdown is out of time. Claims can't name
+// `tasks.yield_now` itself.
+fn wait_for_turn() -> Bool uses tasks { tasks.yield_now() }
 
 // The listener calls this whenever a connection ends, unless handle_connection returned normally.
 pub fn send_goodbye(socket: net.Conn, reason: listener.EndReason) {
