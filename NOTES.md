@@ -18,4 +18,5 @@
 - A request that's still incomplete when its connection closes or times out gets no reply.
 - Two ingredients may have the same name. Two nutrients may not.
 - A file may have no ingredients, or no nutrients.
-- The server exits with 2 for a bad option, with 1 for a bad file or an address that it can't listen on, and with 0 after SIGTERM.
+- The server exits with 2 for a bad option, and with 1 for a bad file or an address that it can't listen on.
+- Once it's listening, SIGTERM stops it within 4 seconds, and it exits with 0. A request that it can't finish in that time gets no reply.

@@ -47,6 +47,7 @@ The proofs run from the file's text and a request's bytes to the reply's bytes. 
 - It's exactly the next frame of the stream, however that was split. A frame is turned away only for a wrong marker or a body over 65,536 bytes, or if reading the connection fails.
 - It's decoded as just what its bytes say, and one that follows PROTOCOL.md is never refused at that step.
 - Its answer is sent, once, before the next request is read.
+- Once a shutdown is out of time, no further nutrient is totaled.
 
 **A lookup or a total** (`talk.answer`):
 - A lookup gives that ingredient's name, weights and facts as they were loaded, each fact under its own nutrient's name.

@@ -69,9 +69,20 @@ pub fn handle_connection(edit connection: listener.Connection, known: Catalog) {
 
 // The reply depends on nothing but the catalog and the request's bytes.
 fn answer(known: Catalog, frame: Frame) -> Frame uses tasks {
-  claim if requests.decode(frame) fails reason { replies.is_rejection(result, reason, []) }
-  claim if requests.decode(frame) returns :lookup(id) { answers_lookup(result, known, id) }
-  claim if requests.decode(frame) returns :total(recipe) { answers_recipe(result, known, recipe) }
+  claim if requests.decode(frame) fails reason {
+    succeeds and replies.is_rejection(result, reason, [])
+  }
+
+  claim if requests.decode(frame) returns :lookup(id) {
+    succeeds and answers_lookup(result, known, id)
+  }
+
+  claim if succeeds and requests.decode(frame) returns :total(recipe) {
+    answers_recipe(result, known, recipe)
+  }
+
+  // Only a shutdown leaves a request with no answer.
+  claim if fails { wait_for_turn returned false }
 
   request = requests.decode(frame) catch reason { return replies.rejected(reason) }
   match request {
@@ -85,20 +96,23 @@ fn answer(known: Catalog, frame: Frame) -> Frame uses tasks {
 }
 
 fn answer_recipe(known: Catalog, recipe: TotalRequest) -> Frame uses tasks {
-  claim answers_recipe(result, known, recipe)
+  claim if succeeds { answers_recipe(result, known, recipe) }
 
   items = recipes.resolve(known, recipe.lines) catch missing {
     return replies.rejected(:no_such_ingredient, missing.ids)
   }
 
-  results = recipe.wanted.map(wanted => {
-    // The hardest request takes a tenth of a second, so other clients get a turn between its
-    // nutrients. A cancel is ignored, since there's so little left to do.
-    _ = wait_for_turn()
+  replies.recipe_totals(recipe, items, total_nutrients(known, items, recipe))
+}
+
+fn total_nutrients(known: Catalog, items: [Item], recipe: TotalRequest) -> List<Total> uses tasks {
+  claim if succeeds { are_totals_of(result, known, items, recipe) }
+
+  recipe.wanted.map(wanted => {
+    // The hardest request takes a tenth of a second, and there may be thousands in hand.
+    if not wait_for_turn() { fail listener.EndReason.draining }
     recipes.total(known, items, wanted.nutrient, wanted.unit, recipe.basis)
   })
-
-  replies.recipe_totals(recipe, items, results)
 }
 
 // Lets other clients run, and returns false once a shutdown is out of time. Claims can't name
