@@ -46,7 +46,7 @@ The proofs run from the file's text and a request's bytes to the reply's bytes. 
 **A request** (`frames.read`, `requests.decode`, `talk.handle_connection`):
 - It's exactly the next frame of the stream, however that was split. A frame is turned away only for a wrong marker or a body over 65,536 bytes, or if reading the connection fails.
 - It's decoded as just what its bytes say, and one that follows PROTOCOL.md is never refused at that step.
-- Its answer is sent, once, before the next request is read.
+- Its answer is sent, once, before the next request is read. Only a failed connection or a shutdown can leave it unanswered.
 - Once a shutdown is out of time, no further nutrient is totaled.
 
 **A lookup or a total** (`talk.answer`):

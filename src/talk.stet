@@ -55,8 +55,13 @@ pub fn handle_connection(edit connection: listener.Connection, known: Catalog) {
       or any frames.read(earlier) returned _ { earlier.consumed == reading.consumed }
   }
 
-  // It only hangs up on another protocol.
+  // It only hangs up on another protocol, when a read or a write fails, or for a shutdown.
   claim if succeeds { last frames.read returned none }
+  claim if fails reason {
+    frames.read failed reason
+      or listener.Connection.send failed reason
+      or wait_for_turn returned false
+  }
 
   loop {
     connection.mark_idle()  // A shutdown doesn't wait for a connection that is between requests.
