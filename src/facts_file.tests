@@ -134,3 +134,7 @@ test "a mistake in the header is reported with its column" {
   expect parse(widest).nutrients.size == 1000
   expect parse("{widest},fat (g)") fails Mistake { problem: :too_many_nutrients, .. }
 }
+
+test "a header that follows blank lines has its own line's number" {
+  expect parse("\n\n{header},fat\n") fails Mistake { line: 3, column: "fat", problem: :bad_heading }
+}

@@ -3,7 +3,7 @@
 import codec
 import tasks
 import server/listener
-import server/scenarios { checkpoint, close, send_sigterm, wait, write_bytes }
+import server/scenarios { checkpoint, close, send_sigterm, start, wait, write_bytes }
 
 const pantry = """
   id,name,basis,serving_g,density_g_per_ml,energy (kcal),sodium (mg),fiber (g)
@@ -414,4 +414,23 @@ test "a shutdown doesn't wait for an idle client" with scenarios {
     expect since.exit_codes() == [0]
     expect checkpoint().at - since.at < 1000
   })
+}
+
+// Starts the server on a file that it has to refuse, and returns what the operator is told.
+fn complaint_about(file: [u8]) -> Text {
+  var complaint = ""
+  scenarios.run(main, autostart: false, settings: arguments, files: [("facts.csv", file)], () => {
+    since = checkpoint()
+    start([])
+    expect since.exit_codes() == [1]
+    complaint = since.log_lines().join("\n")
+  })
+
+  complaint
+}
+
+test "a file that isn't UTF-8 is refused with the line that shows it" with scenarios {
+  // This is how Excel saves "Crème" on Windows, unless it's asked for UTF-8.
+  file = concat([pantry, "\n5,Cr", [0xe8], "me,100 g,,,,,\n6,Salt,100 g,,,,,\n"])
+  expect complaint_about(file).contains("line 6")
 }
