@@ -434,3 +434,45 @@ test "a file that isn't UTF-8 is refused with the line that shows it" with scena
   file = concat([pantry, "\n5,Cr", [0xe8], "me,100 g,,,,,\n6,Salt,100 g,,,,,\n"])
   expect complaint_about(file).contains("line 6")
 }
+
+// One mistake of each kind that the parser, the CSV reader and the decoder can find.
+fn bad_headers() -> List<List<u8>> {
+  fixed = "id,name,basis,serving_g,density_g_per_ml"
+  too_many = List.filled_by(1001, i => ",n{i} (g)").join("")
+  [concat(["id,name"]), concat([fixed, ",caf", [0xe9], "ine (g)"])]
+    + [",fat", ",fat (g),fat (mg)", ",name", ",\"fat (g)", too_many].map(end => concat([
+      fixed,
+      end,
+    ]))
+}
+
+fn bad_rows() -> List<List<u8>> {
+  cells = ["x,a,1 g,,,1", "0,a,1 g,,,1", "9999,,1 g,,,1", "9999,a,1,,,1", "9999,a,1 g,0,,1"]
+  endings = ["", ",0", ",trace", ",1 kJ", ",1\"", ",\"1\"1", ",\"1", ",1\r1"]
+  cells.map(row => concat([row]))
+    + endings.map(end => concat(["9999,a,1 g,,", end]))
+    + [concat(["9999,a,1 g,,,1", [0xc3]]), concat([[0xff], "9999,a,1 g,,,1"])]
+}
+
+type Filler = blank_line | row | row_of_two_lines
+
+data Layout { has_bom: Bool, has_crlf: Bool, blanks_first: [Bool; 2], above: [Filler; 3] }
+
+test "any mistake in the file is reported with its own line" (layout: Layout) with scenarios {
+  line_end = if layout.has_crlf { "\r\n" } else { "\n" }
+  top = (if layout.has_bom { "\u{feff}" } else { "" })
+    + line_end.repeat(layout.blanks_first.count(is_blank => is_blank))
+  var rows = ["id,name,basis,serving_g,density_g_per_ml,fat (g)", "0,Crème,1 g,,,1"].join(line_end)
+  for at, filler in layout.above {
+    rows += line_end + match filler {
+      :blank_line => ""
+      :row => "{at + 1},a,1 g,,,1"
+      :row_of_two_lines => "{at + 1},\"a{line_end}b\",1 g,,,1"
+    }
+  }
+
+  (above, mistakes) = each((top, bad_headers()), (top + rows + line_end, bad_rows()))
+  file = concat([above, mistakes[each(0..mistakes.size)], line_end, "8888,a,1 g,,,1", line_end])
+  (_, after) = complaint_about(file).cut_text("line ")
+  expect after?.split_in(ascii_set(",: ")).first() == "{above.count("\n") + 1}"
+}
