@@ -29,6 +29,17 @@ pub Mistake is Shown {
 
 data NutrientColumn { heading: Text, name: Name, unit: NutrientUnit }
 
+// Unlike `io.read_text`, this says on what line a file stops being UTF-8.
+pub fn decode(bytes: [u8]) -> Str {
+  claim succeeds == is_utf8(bytes)
+  claim if succeeds { result.bytes == bytes }
+
+  bytes.utf8() else {
+    at = bytes.find_invalid_utf8() else panic("the bytes aren't UTF-8")
+    fail csv.ParseError { line: bytes[..at].count(byte => byte == '\n') + 1, kind: :invalid_utf8 }
+  }
+}
+
 pub fn parse(text: Str) -> Catalog {
   claim if succeeds and csv.rows(text, ',') returns cells { spells_catalog(cells, result) }
 
@@ -36,7 +47,7 @@ pub fn parse(text: Str) -> Catalog {
   claim if succeeds { csv.rows(text, ',') never fails }
 
   var rows = csv.named_reader(text, ',')
-  columns = nutrient_columns(rows.names)
+  columns = nutrient_columns(rows.names, rows.line)
   var known = Catalog.new(columns.map(column => column.name))
 
   // The proof follows the reader through the file: it has read the header, and then one row for
@@ -69,11 +80,11 @@ pub fn parse(text: Str) -> Catalog {
   known
 }
 
-fn nutrient_columns(headings: [Text]) -> List<NutrientColumn> {
+fn nutrient_columns(headings: [Text], line: Int) -> List<NutrientColumn> {
   claim if succeeds { are_columns_of(result, headings) }
 
   for column in fixed_columns {
-    if not headings.has(column) { fail Mistake { line: 1, column, problem: :missing_column } }
+    if not headings.has(column) { fail Mistake { line, column, problem: :missing_column } }
   }
 
   var columns = List<NutrientColumn>()
@@ -82,13 +93,13 @@ fn nutrient_columns(headings: [Text]) -> List<NutrientColumn> {
 
     if fixed_columns.has(heading) { continue }
     column = parse_heading(heading)
-      else fail Mistake { line: 1, column: heading, problem: :bad_heading }
+      else fail Mistake { line, column: heading, problem: :bad_heading }
     if columns.any(earlier => earlier.name == column.name) {
-      fail Mistake { line: 1, column: heading, problem: :repeated_nutrient }
+      fail Mistake { line, column: heading, problem: :repeated_nutrient }
     }
 
     if columns.size == catalog.max_nutrients {
-      fail Mistake { line: 1, column: heading, problem: :too_many_nutrients }
+      fail Mistake { line, column: heading, problem: :too_many_nutrients }
     }
 
     columns.push(column)

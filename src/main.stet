@@ -18,7 +18,7 @@ data Options is cli.Cli {
 // The exit code is 2 for a bad option, and 1 for any other failure.
 fn main() {
   Options { listen: address, facts } = cli.read<Options>("labelwire")
-  known = facts_file.parse(io.read_text(facts.path()))
+  known = facts_file.parse(facts_file.decode(io.read(facts.path())))
   has_listened = listener.serve(
     address.host,
     address.port,
