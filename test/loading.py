@@ -1,5 +1,6 @@
 #!/usr/bin/env python3
-"""Checks that the time to load a file grows no faster than the file does."""
+"""Checks that the time to load a file grows no faster than the file does, whatever its shape."""
+import itertools
 import os
 import resource
 
@@ -11,14 +12,19 @@ def processor_time():
     return usage.ru_utime + usage.ru_stime
 
 
-def time_per_byte(rows=2000, nutrients=50):
-    headings = [f"{n:04} (g)" for n in range(nutrients)]
+def time_per_byte(nutrients, heading_size, name_size, cells):
+    headings = [f"{n:0{heading_size}} (g)" for n in range(nutrients)]
+    ids = range(cells // nutrients)
     start = processor_time()
-    with serving(headings, ([id, "Flour", "100 g", "", "", *["1.5"] * nutrients] for id in range(rows))):
+    with serving(headings, ([id, f"{id:0{name_size}}", "100 g", "", "", *["1.5"] * nutrients] for id in ids)):
         pass
     return (processor_time() - start) / os.path.getsize("facts.csv")
 
 
-ratio = time_per_byte(nutrients=1000) / time_per_byte()
-print(f"1000 nutrients: {ratio:.1f} times as long for each byte")
-assert ratio < 3
+usual = time_per_byte(nutrients=50, heading_size=4, name_size=8, cells=100_000)
+ratios = {
+    shape: round(time_per_byte(*shape, cells=1_000_000) / usual, 1)
+    for shape in itertools.product([10, 1000], [4, 255], [8, 255])
+}
+print("time for each byte, by nutrients, heading size and name size:", ratios)
+assert max(ratios.values()) < 3
