@@ -27,7 +27,8 @@ pub Mistake is Shown {
   fn text(self) -> LogLine { "line {@line}, column {@column}: {@problem.advice}" }
 }
 
-data NutrientColumn { heading: Text, name: Name, unit: NutrientUnit }
+// `position` counts all of the file's columns, from 0.
+data NutrientColumn { position: Size, heading: Text, name: Name, unit: NutrientUnit }
 
 // Unlike `io.read_text`, this says on what line a file stops being UTF-8.
 pub fn decode(bytes: [u8]) -> Str {
@@ -81,7 +82,11 @@ pub fn parse(text: Str) -> Catalog {
 }
 
 fn nutrient_columns(headings: [Text], line: Int) -> List<NutrientColumn> {
+  proved require csv.are_nonempty_names_unique(headings)
   claim if succeeds { are_columns_of(result, headings) }
+  claim if succeeds {
+    every column in result { is_placed(column, headings) }
+  }
 
   for column in fixed_columns {
     if not headings.has(column) { fail Mistake { line, column, problem: :missing_column } }
@@ -90,9 +95,10 @@ fn nutrient_columns(headings: [Text], line: Int) -> List<NutrientColumn> {
   var columns = List<NutrientColumn>()
   for at, heading in headings {
     invariant are_columns_of(columns, headings[..at])
+    invariant every column in columns { is_placed(column, headings) }
 
     if fixed_columns.has(heading) { continue }
-    column = parse_heading(heading)
+    column = parse_heading(heading, at)
       else fail Mistake { line, column: heading, problem: :bad_heading }
     if columns.any(earlier => earlier.name == column.name) {
       fail Mistake { line, column: heading, problem: :repeated_nutrient }
@@ -109,11 +115,14 @@ fn nutrient_columns(headings: [Text], line: Int) -> List<NutrientColumn> {
 }
 
 // Reads a heading such as "sodium (mg)".
-fn parse_heading(heading: Str) -> NutrientColumn? {
-  claim if result is some(column) { column.heading == heading and is_headed(column) }
+fn parse_heading(heading: Str, position: Size) -> NutrientColumn? {
+  claim if result is some(column) {
+    column.position == position and column.heading == heading and is_headed(column)
+  }
 
   (name, symbol) = (try heading.trim().strip_suffix(")")).cut_last('(')
   NutrientColumn {
+    position,
     heading,
     name: try Name.of(name.trim()),
     unit: try NutrientUnit.of(try units.from_symbol(try symbol)),
@@ -121,6 +130,7 @@ fn parse_heading(heading: Str) -> NutrientColumn? {
 }
 
 fn read_ingredient(row: csv.Reader, columns: [NutrientColumn]) -> Ingredient {
+  proved require every column in columns { is_placed(column, row.names) }
   claim if succeeds { spells_ingredient(row.names, row.row, result, columns) }
 
   basis = read_cell(row, "basis", parse_basis)
@@ -135,17 +145,25 @@ fn read_ingredient(row: csv.Reader, columns: [NutrientColumn]) -> Ingredient {
 }
 
 fn read_fact(row: csv.Reader, column: NutrientColumn, basis: Quantity) -> Fact {
+  proved require is_placed(column, row.names)
   claim if succeeds {
     spells_fact(cell_under(column.heading, row.names, row.row), result, column.unit, basis)
   }
 
-  read_cell(row, column.heading, cell => parse_fact(cell, column.unit, basis))
+  read_cell_at(row, column.position, cell => parse_fact(cell, column.unit, basis))
+}
+
+// This searches the header, so it's only for the few fixed columns.
+fn read_cell<T: Owned>(row: csv.Reader, column: Str, parse_cell: fn(Str) -> T fails Problem) -> T {
+  at = row.names.find_where(name => name == column) else panic("the header has this column")
+  read_cell_at(row, at, parse_cell)
 }
 
 // Parses one cell of the current row, and adds its place in the file to any problem.
-fn read_cell<T: Owned>(row: csv.Reader, column: Str, parse_cell: fn(Str) -> T fails Problem) -> T {
-  cell = row.get(column) else panic("the header has this column")
-  parse_cell(cell.trim()) catch problem { fail Mistake { line: row.line, column, problem } }
+fn read_cell_at<T: Owned>(row: csv.Reader, at: Size, parse_cell: fn(Str) -> T fails Problem) -> T {
+  parse_cell(row.row[at].trim()) catch problem {
+    fail Mistake { line: row.line, column: row.names[at], problem }
+  }
 }
 
 fn parse_id(cell: Str) -> IngredientId {
@@ -255,6 +273,10 @@ spec fn is_headed(column: NutrientColumn) -> Bool {
   heading = column.heading.trim()
   ending = "(".bytes + column.unit.symbol.bytes + ")".bytes
   heading.ends_with(ending) and heading[..heading.size - ending.size].trim() == column.name
+}
+
+spec fn is_placed(column: NutrientColumn, headings: [Text]) -> Bool {
+  headings.find_where(each => each == column.heading) == column.position
 }
 
 // Each figure comes from this row, and from the cell under its own heading.
