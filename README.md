@@ -10,7 +10,7 @@ There's no sign-in or encryption, so anyone who can reach that address can read 
     $ examples/client.py 127.0.0.1:9000 search milk
     2 Whole milk
     (1 of 1)
-    $ examples/client.py 127.0.0.1:9000 total 1:250:g 2:0.5:l 4:2:serving 5:1:serving energy:kcal fiber:g per 1:serving of 8:serving
+    $ examples/client.py 127.0.0.1:9000 total 1:250:g 2:0.5:l 4:2:serving 5:1:serving for energy:kcal fiber:g per 1:serving of 8:serving
     energy: 181.75 kcal per 1 serving
     fiber: refused
       Vanilla syrup: no value

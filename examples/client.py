@@ -3,7 +3,7 @@
 
     client.py HOST:PORT search TEXT
     client.py HOST:PORT lookup ID
-    client.py HOST:PORT total ID:AMOUNT:UNIT... NUTRIENT:UNIT... [per AMOUNT:UNIT of AMOUNT:UNIT]
+    client.py HOST:PORT total ID:AMOUNT:UNIT... for NUTRIENT:UNIT... [per AMOUNT:UNIT of AMOUNT:UNIT]
 
 In the code, a number is in millionths, and a quantity is a pair of a number and a unit.
 """
@@ -127,9 +127,12 @@ def print_totals(client, words):
     basis = None
     if words[-4:-3] == ["per"]:
         words, basis = words[:-4], (parse_quantity(words[-3]), parse_quantity(words[-1]))
-    pairs = [word.split(":", 1) for word in words]
-    lines = [(int(id), parse_quantity(used)) for id, used in pairs if ":" in used]
-    results, names = client.total(lines, [pair for pair in pairs if ":" not in pair[1]], basis)
+    # A nutrient such as 18:2:g looks like a line, so only its place says which it is.
+    if "for" not in words:
+        sys.exit(__doc__)
+    at = words.index("for")
+    lines = [(int(id), parse_quantity(used)) for id, used in (word.split(":", 1) for word in words[:at])]
+    results, names = client.total(lines, [word.rsplit(":", 1) for word in words[at + 1:]], basis)
     for nutrient, result in results:
         if result[0] != "refused":
             print(f"{nutrient}:", show_value(result, lambda b: show_quantity(*b[0]) if b else "recipe"))

@@ -12,10 +12,10 @@ client() { python3 "$examples/client.py" "127.0.0.1:$PORT" "$@"; }
 {
   client search milk
   client lookup 2
-  client total 1:250:g 2:0.5:l 4:2:serving 5:1:serving energy:kcal sodium:mg fiber:g \
+  client total 1:250:g 2:0.5:l 4:2:serving 5:1:serving for energy:kcal sodium:mg fiber:g \
     per 1:serving of 8:serving
-  client total 2:100:g 3:1:oz fiber:g
-  client total 1:100:ml 5:20:g energy:kJ
+  client total 2:100:g 3:1:oz for fiber:g
+  client total 1:100:ml 5:20:g for energy:kJ
 } > output
 diff - output <<'END'
 2 Whole milk
