@@ -1,5 +1,5 @@
 # The protocol
-A client opens a TCP connection and sends requests. Each gets one reply, in order. It may send several without waiting, and split them anywhere. A connection that's silent for 60 seconds is closed.
+A client opens a TCP connection and sends requests. Each gets one reply, in order. It may send several without waiting, and split them anywhere. If it sends megabytes, it has to read replies meanwhile, since the server stops reading while a reply can't be sent. A connection that's silent for 60 seconds is closed.
 
 Integers are unsigned and big-endian. Nothing is padded.
 

@@ -36,9 +36,9 @@ It's CSV in UTF-8, with a row for each ingredient, as in examples/facts.csv. It'
 A number is from 0.000001 to 1000000000, with at most six decimal places. PROTOCOL.md lists the units, whose case matters.
 
 ## What's proved
-The proofs run from the file's text and a request's bytes to the reply's bytes. They take Stet's own libraries, such as those for CSV, decimals and sockets, as given. They're about calls that return, so they don't rule out a panic.
+The proofs run from the file's bytes and a request's bytes to the reply's bytes. They take Stet's own libraries, such as those for CSV, decimals and sockets, as given. They're about calls that return, so they don't rule out a panic.
 
-**The facts file,** if it's accepted (`facts_file.parse`):
+**The facts file,** if it's accepted (`facts_file.decode`, `facts_file.parse`):
 - Each row becomes one ingredient, and each nutrient's heading one nutrient. Nothing else is added, and no two nutrients share a name.
 - Every figure comes from its own row and column, with the number, unit and basis that were written for it.
 - A blank or `unknown` cell is unknown. Only the word `zero` is a verified zero, and a `0` never becomes a value.
@@ -47,7 +47,7 @@ The proofs run from the file's text and a request's bytes to the reply's bytes. 
 - It's exactly the next frame of the stream, however that was split. A frame is turned away only for a wrong marker or a body over 65,536 bytes, or if reading the connection fails.
 - It's decoded as just what its bytes say, and one that follows PROTOCOL.md is never refused at that step.
 - Its answer is sent, once, before the next request is read. Only a failed connection or a shutdown can leave it unanswered.
-- Once a shutdown is out of time, no further nutrient is totaled.
+- Before it totals each nutrient, the server checks whether a shutdown is out of time, and gives up if so.
 
 **A lookup or a total** (`talk.answer`):
 - A lookup gives that ingredient's name, weights and facts as they were loaded, each fact under its own nutrient's name.
@@ -65,7 +65,7 @@ The proofs run from the file's text and a request's bytes to the reply's bytes. 
 - **That a valid file is accepted.** That's proved only of each weight's and nutrient's cell. What's said about a mistake in the file is tested too.
 - **Which error an invalid request gets,** and the replies for a frame that's too long and a server that's too busy.
 - **Search,** once its request is decoded.
-- **Starting and stopping,** including that `main` serves the file that it was given.
+- **Starting and stopping,** including that `main` serves the file that it was given, how long each takes, and the check that says a shutdown is out of time.
 - **That nothing panics.** That a count fits its field in a reply is checked at run time, and a panic would end only that connection.
 
-The built server is compared with an independent model on 5,000 random recipes, is sent the largest requests, and is filled with clients.
+The built server is compared with an independent model on 5,000 random recipes and 20,000 damaged requests. It's also sent the largest requests, filled with clients, and stopped while it's busy.
