@@ -13,10 +13,14 @@ const pantry = """
   4,Stock cube,1 serving,,,10,900,
   """
 
+const fixed_headings = "id,name,basis,serving_g,density_g_per_ml"
+
 const arguments: [Str] = ["--listen", "127.0.0.1:8090", "--facts", "facts.csv"]
 
-fn with_server(scenario: fn()) {
-  scenarios.run(main, settings: arguments, files: [("facts.csv", pantry)], scenario)
+fn with_server(scenario: fn()) { with_file(pantry, scenario) }
+
+fn with_file(file: Str, scenario: fn()) {
+  scenarios.run(main, settings: arguments, files: [("facts.csv", file)], scenario)
 }
 
 fn hex(digits: Str) -> List<u8> {
@@ -423,6 +427,7 @@ fn complaint_about(file: [u8]) -> Text {
     since = checkpoint()
     start([])
     expect since.exit_codes() == [1]
+    expect not since.output().contains("listening")
     complaint = since.log_lines().join("\n")
   })
 
@@ -437,11 +442,10 @@ test "a file that isn't UTF-8 is refused with the line that shows it" with scena
 
 // One mistake of each kind that the parser, the CSV reader and the decoder can find.
 fn bad_headers() -> List<List<u8>> {
-  fixed = "id,name,basis,serving_g,density_g_per_ml"
   too_many = List.filled_by(1001, i => ",n{i} (g)").join("")
-  [concat(["id,name"]), concat([fixed, ",caf", [0xe9], "ine (g)"])]
+  [concat(["id,name"]), concat([fixed_headings, ",caf", [0xe9], "ine (g)"])]
     + [",fat", ",fat (g),fat (mg)", ",name", ",\"fat (g)", too_many].map(end => concat([
-      fixed,
+      fixed_headings,
       end,
     ]))
 }
@@ -475,4 +479,21 @@ test "any mistake in the file is reported with its own line" (layout: Layout) wi
   file = concat([above, mistakes[each(0..mistakes.size)], line_end, "8888,a,1 g,,,1", line_end])
   (_, after) = complaint_about(file).cut_text("line ")
   expect after?.split_in(ascii_set(",: ")).first() == "{above.count("\n") + 1}"
+}
+
+test "a file with no line break at its end is refused, since it may have been cut short"
+    with scenarios {
+  (ending, last_line) = each(("\n1,Salt,100 g,,,38", 2), ("\n1,Salt,100 g,,,38758", 2), ("", 1))
+  complaint = complaint_about("{fixed_headings},sodium (mg){ending}")
+  expect complaint.contains("line {last_line}:")
+  expect complaint.contains("may have been cut short")
+  expect complaint.contains("add a line break")
+}
+
+test "a file's lines may end with LF or CRLF" with scenarios {
+  line_end = each("\n", "\r\n")
+  with_file("{fixed_headings},sodium (mg){line_end}1,Salt,100 g,,,38758{line_end}", () => {
+    expect send("a", total([line(1, 10, g)], [want("sodium", mg)]))
+      == totals([name("sodium") + measured(3_875_800_000, mg, whole_recipe)])
+  })
 }
