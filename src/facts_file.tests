@@ -138,3 +138,22 @@ test "a mistake in the header is reported with its column" {
 test "a header that follows blank lines has its own line's number" {
   expect parse("\n\n{header},fat\n") fails Mistake { line: 3, column: "fat", problem: :bad_heading }
 }
+
+// Most cuts in these cells leave something else that's valid, such as a smaller number.
+const last_cells: [Str] = ["38758", "1.25", "12 g", "12 per 10 l", "12 g per 1 lb", "\"450\""]
+
+test "wherever a file is cut, it's refused or gives only ingredients that the whole file has" {
+  rows = [
+    "{header},sodium (mg)",
+    "1,Crème,100 g,,,{last_cells[each(0..last_cells.size)]}",
+    "",
+    "2,\"Sea\nsalt\",100 g,,,zero\n",
+  ]
+  file = rows.join("\n").replace("\n", each("\n", "\r\n"))
+  whole = parse(decode(file))
+  for size in 0..file.size {
+    part = parse(decode(file.bytes[..size])) catch _ { continue }
+    expect part.ingredients.all((id, ingredient) => whole.ingredients.get(id) == ingredient)
+    expect part.nutrients == whole.nutrients
+  }
+}

@@ -15,8 +15,18 @@ data Options is cli.Cli {
   facts: cli.File,      // the CSV file of ingredients
 }
 
+// Nothing is served from a file whose last line is unfinished.
+claim before listener.serve(_, _, _, _, _, _, _) {
+  last io.read returned contents and contents.ends_with("\n")
+}
+
+claim never uses files except [io.read]
+claim never uses network except [listener.serve, talk.handle_connection, talk.send_goodbye]
+
 // The exit code is 2 for a bad option, and 1 for any other failure.
 fn main() {
+  claim io.read.calls.size <= 1
+
   Options { listen: address, facts } = cli.read<Options>("labelwire")
   known = facts_file.parse(facts_file.decode(io.read(facts.path())))
   has_listened = listener.serve(
