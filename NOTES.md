@@ -3,7 +3,6 @@
 ## Open questions about the spec
 - **Does a verified zero need a conversion?** The spec says that zeros "add up normally", and that values are combined only after conversion. So a zero per serving, used by the gram, is refused without a serving weight, as any other value is. So is the sodium in 100 ml of the example's sugar, which has no density. Zero is zero on any basis, so the owner may prefer to allow it.
 - **Is a plain `0` in the operator's file a verified zero?** Exports often write 0 for "no data", so it isn't taken for one. The server won't start until the cell says `zero` or `unknown`.
-- **Should the file have to end with a line break?** CSV doesn't need one, so a file that was cut short in its last cell is accepted, and `38758` may be served as `38`. Requiring one would catch that, but would refuse some hand-made files.
 - **Should nutrients that look alike count as one?** Names are compared byte for byte. So `Fat` and `fat` are two nutrients, and if a heading has a no-break space before its unit, a total of `fat` is refused as unknown in every ingredient. No total is wrong, but the refusal may puzzle.
 
 ## Rules that must always hold
@@ -14,6 +13,7 @@
 5. My total is the exact sum in the unit and on the basis that I asked for, rounded once.
 6. Every value that I'm sent has its unit and its basis, and a lookup gives just what the operator wrote.
 7. I get the same answer however my request is split on its way.
+8. I'm never served a value from a file whose last line is unfinished.
 
 ## Other rules
 - A request with several mistakes gets the error for the first one in its bytes, unless its body is too long. Ids are looked up only once the rest is valid.
@@ -21,5 +21,6 @@
 - In a search, accents count, so `creme` doesn't find `Crème`. The Turkish İ and ı don't match i and I.
 - Two ingredients may have the same name. Two nutrients may not.
 - A file may have no ingredients, or no nutrients.
+- A file with no line break at its end is reported as cut short, whatever else is wrong with it. So is an empty file.
 - The server exits with 2 for a bad option, and with 1 for a bad file or an address that it can't listen on.
 - Once it's listening, SIGTERM stops it within 4 seconds, and it exits with 0. A request that it can't finish in that time gets no reply.

@@ -18,6 +18,8 @@ There's no sign-in or encryption, so anyone who can reach that address can read 
 ## The facts file
 It's CSV in UTF-8, with a row for each ingredient, as in examples/facts.csv. It's read once, at the start. A mistake in it stops the server, which says on what line.
 
+It has to end with a line break, LF or CRLF, or else it may have been cut short, and the server won't start. A file that's cut just after a line break can't be told from a whole one, so it's served without the rows that it lost.
+
 | Column | Holds |
 |-|-|
 | `id` | A whole number from 0 to 4294967295, different in each row |
@@ -39,6 +41,7 @@ A number is from 0.000001 to 1000000000, with at most six decimal places. PROTOC
 The proofs run from the file's bytes and a request's bytes to the reply's bytes. They take Stet's own libraries, such as those for CSV, decimals and sockets, as given. They're about calls that return, so they don't rule out a panic.
 
 **The facts file,** if it's accepted (`facts_file.decode`, `facts_file.parse`):
+- It ends with a line break. The server reads one file, once, and doesn't listen unless that holds (`main`).
 - Each row becomes one ingredient, and each nutrient's heading one nutrient. Nothing else is added, and no two nutrients share a name.
 - Every figure comes from its own row and column, with the number, unit and basis that were written for it.
 - A blank or `unknown` cell is unknown. Only the word `zero` is a verified zero, and a `0` never becomes a value.

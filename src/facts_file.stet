@@ -27,19 +27,33 @@ pub Mistake is Shown {
   fn text(self) -> LogLine { "line {@line}, column {@column}: {@problem.advice}" }
 }
 
+pub data CutShort { last_line: Int }
+
+pub CutShort is Shown {
+  fn text(self) -> LogLine {
+    "line {@last_line}: the file may have been cut short. If it's whole, add a line break at its end"
+  }
+}
+
 // `position` counts all of the file's columns, from 0.
 data NutrientColumn { position: Size, heading: Text, name: Name, unit: NutrientUnit }
 
-// Unlike `io.read_text`, this says on what line a file stops being UTF-8.
+// Returns the text of a file whose last line is finished. Unlike `io.read_text`, this says on what
+// line a file stops being UTF-8.
 pub fn decode(bytes: [u8]) -> Str {
-  claim succeeds == is_utf8(bytes)
+  claim succeeds == (is_utf8(bytes) and bytes.last() == '\n')
   claim if succeeds { result.bytes == bytes }
 
+  // This comes first, since a cut may also split a character.
+  if not bytes.ends_with("\n") { fail CutShort { last_line: line_after(bytes) } }
   bytes.utf8() else {
     at = bytes.find_invalid_utf8() else panic("the bytes aren't UTF-8")
-    fail csv.ParseError { line: bytes[..at].count(byte => byte == '\n') + 1, kind: :invalid_utf8 }
+    fail csv.ParseError { line: line_after(bytes[..at]), kind: :invalid_utf8 }
   }
 }
+
+// The number of the line that the next byte would be on.
+fn line_after(bytes: [u8]) -> Size { bytes.count(byte => byte == '\n') + 1 }
 
 pub fn parse(text: Str) -> Catalog {
   claim if succeeds and csv.rows(text, ',') returns cells { spells_catalog(cells, result) }

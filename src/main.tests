@@ -11,6 +11,7 @@ const pantry = """
   2,Milk,100 ml,,1.03,64,0.044 g,zero
   3,Sugar,100 g,,,387,zero,zero
   4,Stock cube,1 serving,,,10,900,
+
   """
 
 const fixed_headings = "id,name,basis,serving_g,density_g_per_ml"
@@ -436,7 +437,7 @@ fn complaint_about(file: [u8]) -> Text {
 
 test "a file that isn't UTF-8 is refused with the line that shows it" with scenarios {
   // This is how Excel saves "Crème" on Windows, unless it's asked for UTF-8.
-  file = concat([pantry, "\n5,Cr", [0xe8], "me,100 g,,,,,\n6,Salt,100 g,,,,,\n"])
+  file = concat([pantry, "5,Cr", [0xe8], "me,100 g,,,,,\n6,Salt,100 g,,,,,\n"])
   expect complaint_about(file).contains("line 6")
 }
 
@@ -488,6 +489,14 @@ test "a file with no line break at its end is refused, since it may have been cu
   expect complaint.contains("line {last_line}:")
   expect complaint.contains("may have been cut short")
   expect complaint.contains("add a line break")
+}
+
+test "a file that's cut inside any line is refused with that line's number" with scenarios {
+  lines = ["\u{feff}{fixed_headings}\r\n", "\n", "1,\"Crème\n", "fraîche\",1 g,,\r\n"]
+  at = each(0..lines.size)
+  file = concat([lines[..at].join(""), lines[at].bytes[..each(0..lines[at].size)]])
+  if file.ends_with("\n") { return }
+  expect complaint_about(file).contains("line {at + 1}: the file may have been cut short")
 }
 
 test "a file's lines may end with LF or CRLF" with scenarios {
