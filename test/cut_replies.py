@@ -28,4 +28,13 @@ def expect_no_answer(ask, end):
 
 
 with serving(["fat (g)", "salt (g)"], [[1, "Peanut butter", "100 g", "", "", "50", ""]]):
-    expect_no_answer(lambda server: server.search("peanut"), -len(" butter"))
+    for ask in [
+        lambda server: server.lookup(1),
+        lambda server: server.total([(1, (10**6, "g"))], [("fat", "g")]),
+        lambda server: server.total([(1, (10**6, "g"))], [("fat", "g"), ("salt", "g")]),
+        lambda server: server.search("peanut"),
+    ]:
+        uncut = CutClient(None)
+        assert ask(uncut) == ask(client.Client(*ADDRESS))
+        for end in range(len(uncut.whole_reply)):
+            expect_no_answer(ask, end)
