@@ -33,17 +33,20 @@ def frame(kind, body):
 
 
 class Record(io.BytesIO):
-    def int(self, size):
+    def field(self, size):
         field = self.read(size)
         if len(field) < size:
             raise EOFError("the reply was cut short")
-        return int.from_bytes(field, "big")
+        return field
+
+    def int(self, size):
+        return int.from_bytes(self.field(size), "big")
 
     def many(self, read_one, count_size=1):
         return [read_one() for _ in range(self.int(count_size))]
 
     def name(self):
-        return self.read(self.int(1)).decode()
+        return self.field(self.int(1)).decode()
 
     def named_id(self):
         return self.int(4), self.name()
