@@ -506,3 +506,45 @@ test "a file's lines may end with LF or CRLF" with scenarios {
       == totals([name("sodium") + measured(3_875_800_000, mg, whole_recipe)])
   })
 }
+
+fn butter_under(headings: Str) -> Text { "{fixed_headings},{headings}\n1,Butter,100 g,,,81,0.06\n" }
+
+test "a no-break space in a nutrient's heading is a plain one" with scenarios {
+  with_file(
+    butter_under("fat~(g),total~sugars (g)".replace("~", each("\u{a0}", "\u{202f}"))),
+    () => {
+      expect send("a", total([line(1, 50, g)], [want("fat", g), want("total sugars", g)]))
+        == totals([
+          name("fat") + measured(40_500_000, g, whole_recipe),
+          name("total sugars") + measured(30_000, g, whole_recipe),
+        ])
+      expect send("a", lookup(1)) == frame(0x81, [
+        id(1) + name("Butter") + unknown + unknown,
+        hex("0002"),
+        name("fat") + measured(81_000_000, g, quantity(100, g)),
+        name("total sugars") + measured(60_000, g, quantity(100, g)),
+      ])
+
+      // A name in a request is matched byte for byte.
+      expect send("a", total([line(1, 50, g)], [want("total\u{a0}sugars", g)])) == totals(
+        [name("total\u{a0}sugars") + hex("03 01  00 00000001 01")],
+        [id(1) + name("Butter")],
+      )
+    },
+  )
+}
+
+test "headings that differ only in their kind of space are a repeated nutrient" with scenarios {
+  complaint = complaint_about(butter_under("fat (g),fat\u{a0}(g)"))
+  expect complaint.contains("line 1,")
+  expect complaint.contains("an earlier column has this nutrient")
+}
+
+test "headings that differ in case are two nutrients" with scenarios {
+  with_file(butter_under("fat (g),Fat (g)"), () => {
+    expect send("a", total([line(1, 100, g)], [want("fat", g), want("Fat", g)])) == totals([
+      name("fat") + measured(81_000_000, g, whole_recipe),
+      name("Fat") + measured(60_000, g, whole_recipe),
+    ])
+  })
+}
