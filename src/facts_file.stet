@@ -1,5 +1,6 @@
 // Reads the operator's CSV file, which README.md describes. Any mistake rejects the whole file.
 import csv
+import unicode
 import ./catalog { Amount, Catalog, Fact, Ingredient, IngredientId, Name, Value, Weights }
 import ./units { Millionths, NutrientUnit, Quantity, spells_number, spells_quantity }
 
@@ -282,11 +283,21 @@ spec fn is_fixed(heading: Str) -> Bool {
     or heading == "density_g_per_ml"
 }
 
-// The heading is the nutrient's name, and then its unit in parentheses.
+// With plain spaces, the heading is the nutrient's name, and then its unit in parentheses.
 spec fn is_headed(column: NutrientColumn) -> Bool {
-  heading = column.heading.trim()
   ending = "(".bytes + column.unit.symbol.bytes + ")".bytes
-  heading.ends_with(ending) and heading[..heading.size - ending.size].trim() == column.name
+  any plain: Text {
+    heading = plain.trim()
+    is_plainly_spaced(plain, column.heading)
+      and heading.ends_with(ending)
+      and heading[..heading.size - ending.size].trim() == column.name
+  }
+}
+
+// Each Unicode space has become one plain space, and nothing else has changed.
+spec fn is_plainly_spaced(plain: Str, written: Str) -> Bool {
+  plain.char_list()
+    == written.char_list().map(c => if unicode.category(c) is :space_separator { ' ' } else { c })
 }
 
 spec fn is_placed(column: NutrientColumn, headings: [Text]) -> Bool {

@@ -157,3 +157,39 @@ test "wherever a file is cut, it's refused or gives only ingredients that the wh
     expect part.nutrients == whole.nutrients
   }
 }
+
+// Category Zs, copied from the Unicode standard.
+const spaces = " \u{a0}\u{1680}\u{2000}\u{2001}\u{2002}\u{2003}\u{2004}\u{2005}\u{2006}\u{2007}"
+  + "\u{2008}\u{2009}\u{200a}\u{202f}\u{205f}\u{3000}"
+
+// Returns the nutrients' names, or what's wrong with these headings.
+fn outcome(headings: Str) -> Text {
+  known = parse("{header},{headings}\n") catch Mistake(mistake) { return mistake.problem.name }
+  "{known.nutrients}"
+}
+
+test "the kind of space in a heading changes nothing, wherever it is" {
+  space = "{spaces.char_list()[each(0..spaces.char_count())]}"
+  for headings in ["total fat (g),salt (mg)", "a b (g),ab(g)", "{"x".repeat(253)} y (g)", "(g)"] {
+    for at in 0..=headings.size {
+      (before, after) = (headings[..at], headings[at..])
+      expect outcome(before + space + after) == outcome(before + " " + after)
+      expect outcome((before + " " + after).replace(" ", space)) == outcome(before + " " + after)
+    }
+  }
+}
+
+test "each space in a nutrient's name is one plain space, and nothing else is changed" {
+  for code in 0..0x10000 {
+    c = Char.of(u32(code)) else continue
+    expected = if spaces.contains("{c}") { ' ' } else { c }
+    expect parse_heading("a{c}{c}b (g)", 0)?.name == "a{expected}{expected}b"
+  }
+}
+
+test "other cells keep their no-break spaces" {
+  known = parse("{header}\n1,\u{a0}Sea\u{a0}salt,100 g,,\n")
+  expect known.ingredients[1].name == "\u{a0}Sea\u{a0}salt"
+  expect sodium(each("5\u{a0}mg", "\u{a0}", "zero\u{a0}")) fails Mistake { problem: :bad_value, .. }
+  expect parse("{header}\n1,a,100\u{a0}g,,\n") fails Mistake { problem: :bad_basis, .. }
+}
