@@ -3,7 +3,6 @@
 ## Open questions about the spec
 - **Does a verified zero need a conversion?** The spec says that zeros "add up normally", and that values are combined only after conversion. So a zero per serving, used by the gram, is refused without a serving weight, as any other value is. So is the sodium in 100 ml of the example's sugar, which has no density. Zero is zero on any basis, so the owner may prefer to allow it.
 - **Is a plain `0` in the operator's file a verified zero?** Exports often write 0 for "no data", so it isn't taken for one. The server won't start until the cell says `zero` or `unknown`.
-- **Should nutrients that look alike count as one?** Names are compared byte for byte. So `Fat` and `fat` are two nutrients, and if a heading has a no-break space before its unit, a total of `fat` is refused as unknown in every ingredient. No total is wrong, but the refusal may puzzle.
 
 ## Rules that must always hold
 1. An unknown is never counted or reported as zero. If any of my ingredients lacks a value for a nutrient, I get no total for it.
@@ -11,15 +10,17 @@
 3. When every value is known and can be converted, I get my total, and verified zeros count as zero. A total is called a verified zero only if all its values are.
 4. No serving weight or density is ever guessed. A total that needs a missing one is refused.
 5. My total is the exact sum in the unit and on the basis that I asked for, rounded once.
-6. Every value that I'm sent has its unit and its basis, and a lookup gives just what the operator wrote.
+6. Every value that I'm sent has its unit and its basis, and a lookup gives just what the operator wrote, but with plain spaces in a nutrient's name.
 7. I get the same answer however my request is split on its way.
 8. I'm never served a value from a file whose last line is unfinished.
+9. The kind of space in a nutrient's heading never changes an answer.
 
 ## Other rules
 - A request with several mistakes gets the error for the first one in its bytes, unless its body is too long. Ids are looked up only once the rest is valid.
 - A request that's still incomplete when its connection closes or times out gets no reply.
 - In a search, accents count, so `creme` doesn't find `Crème`. The Turkish İ and ı don't match i and I.
 - Two ingredients may have the same name. Two nutrients may not.
+- The limit of 255 bytes on a nutrient's name applies once its spaces are plain. A mistake quotes the heading as it was written.
 - A file may have no ingredients, or no nutrients.
 - A file with no line break at its end is reported as cut short, whatever else is wrong with it. So is an empty file.
 - The server exits with 2 for a bad option, and with 1 for a bad file or an address that it can't listen on.

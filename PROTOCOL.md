@@ -50,7 +50,7 @@ A **fact** is one of these. Its quantity is the basis: the amount of food that i
                        fact (the density, in g per 1 ml),
                        u16 count, count × (name of a nutrient, fact)
 
-Every nutrient in the operator's file is listed, in the file's order. Nothing is converted or rounded.
+Every nutrient in the operator's file is listed, in the file's order. Any Unicode space in its name is given as a plain one. No value is converted or rounded.
 
 ## Total a recipe
     request, kind 02:  u8 count, count × (id, quantity),
@@ -59,7 +59,7 @@ Every nutrient in the operator's file is listed, in the file's order. Nothing is
     reply, kind 82:    u8 count, count × (name of a nutrient, result),
                        u8 count, count × (id, name)
 
-The request lists the recipe's lines, and then the nutrients to total, each with the unit to give it in. Each list has 1 to 255 entries. An ingredient may be on several lines. A nutrient's name has to match the file's exactly, and one that isn't in the file is unknown in every ingredient.
+The request lists the recipe's lines, and then the nutrients to total, each with the unit to give it in. Each list has 1 to 255 entries. An ingredient may be on several lines. A nutrient's name has to match the one that a lookup gives, byte for byte, and one that isn't in the file is unknown in every ingredient.
 
 The **basis** is the amount of food that the totals describe:
 

@@ -37,12 +37,15 @@ It has to end with a line break, LF or CRLF, or else it may have been cut short,
 
 A number is from 0.000001 to 1000000000, with at most six decimal places. PROTOCOL.md lists the units, whose case matters.
 
+In a nutrient's heading, each Unicode space (category Zs), such as a no-break space, counts as one plain space. Lookups and totals use the name with plain spaces, and two headings that then have the same name are a mistake. Nothing else counts as alike: `Fat` and `fat` are two nutrients, a name in a request is matched byte for byte, and other cells keep their spaces as they are.
+
 ## What's proved
-The proofs run from the file's bytes and a request's bytes to the reply's bytes. They take Stet's own libraries, such as those for CSV, decimals and sockets, as given. They're about calls that return, so they don't rule out a panic.
+The proofs run from the file's bytes and a request's bytes to the reply's bytes. They take Stet's own libraries, such as those for CSV, Unicode, decimals and sockets, as given. They're about calls that return, so they don't rule out a panic.
 
 **The facts file,** if it's accepted (`facts_file.decode`, `facts_file.parse`):
 - It ends with a line break. The server reads one file, once, and doesn't listen unless that holds (`main`).
 - Each row becomes one ingredient, and each nutrient's heading one nutrient. Nothing else is added, and no two nutrients share a name.
+- A nutrient's name and unit are those in its heading, once each Unicode space there is a plain one.
 - Every figure comes from its own row and column, with the number, unit and basis that were written for it.
 - A blank or `unknown` cell is unknown. Only the word `zero` is a verified zero, and a `0` never becomes a value.
 
@@ -65,7 +68,7 @@ The proofs run from the file's bytes and a request's bytes to the reply's bytes.
 
 ## What's only tested
 - **The tables and limits that the claims share with the code:** each unit's size, kind, code and symbol, the errors' codes, and the limits on a number that's read and on a name.
-- **That a valid file is accepted.** That's proved only of each weight's and nutrient's cell. What's said about a mistake in the file is tested too.
+- **That a valid file is accepted.** That's proved only of each weight's and nutrient's cell, so it's only tested that the kind of space in a heading never gets a file refused. What's said about a mistake in the file is tested too.
 - **Which error an invalid request gets,** and the replies for a frame that's too long and a server that's too busy.
 - **Search,** once its request is decoded.
 - **Starting and stopping,** including that `main` serves the file that it was given, how long each takes, and the check that says a shutdown is out of time.

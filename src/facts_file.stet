@@ -135,13 +135,26 @@ fn parse_heading(heading: Str, position: Size) -> NutrientColumn? {
     column.position == position and column.heading == heading and is_headed(column)
   }
 
-  (name, symbol) = (try heading.trim().strip_suffix(")")).cut_last('(')
+  plain = with_plain_spaces(heading)
+  (name, symbol) = (try plain.trim().strip_suffix(")")).cut_last('(')
   NutrientColumn {
     position,
     heading,
     name: try Name.of(name.trim()),
     unit: try NutrientUnit.of(try units.from_symbol(try symbol)),
   }
+}
+
+// A pasted heading may have a space that only looks plain, such as a no-break space.
+fn with_plain_spaces(text: Str) -> Text {
+  claim is_plainly_spaced(result, text)
+
+  var plain = ""
+  for c in text.char_list() {
+    plain.push_char(if unicode.category(c) is :space_separator { ' ' } else { c })
+  }
+
+  plain
 }
 
 fn read_ingredient(row: csv.Reader, columns: [NutrientColumn]) -> Ingredient {
