@@ -1,19 +1,19 @@
 # Notes
 
 ## Open questions about the spec
-- **Does a verified zero need a conversion?** The spec says that zeros "add up normally", and that values are combined only after conversion. So a zero per serving, used by the gram, is refused without a serving weight, as any other value is. So is the sodium in 100 ml of the example's sugar, which has no density. Zero is zero on any basis, so the owner may prefer to allow it.
-- **Is a plain `0` in the operator's file a verified zero?** Exports often write 0 for "no data", so it isn't taken for one. The server won't start until the cell says `zero` or `unknown`.
+None.
 
 ## Rules that must always hold
 1. An unknown is never counted or reported as zero. If any of my ingredients lacks a value for a nutrient, I get no total for it.
 2. A refusal names every ingredient that's responsible, and no other.
-3. When every value is known and can be converted, I get my total, and verified zeros count as zero. A total is called a verified zero only if all its values are.
-4. No serving weight or density is ever guessed. A total that needs a missing one is refused.
+3. When every value is known and can be converted, I get my total. A verified zero adds zero in any amount of food, so only its unit has to convert. A total that I get is called a verified zero exactly when all its values are.
+4. No serving weight or density is ever guessed. A total that needs a missing one is refused. An ingredient is blamed for a missing one only when a measured value of its own needs it.
 5. My total is the exact sum in the unit and on the basis that I asked for, rounded once.
 6. Every value that I'm sent has its unit and its basis, and a lookup gives just what the operator wrote, but with plain spaces in a nutrient's name.
 7. I get the same answer however my request is split on its way.
 8. I'm never served a value from a file whose last line is unfinished.
 9. The kind of space in a nutrient's heading never changes an answer.
+10. A plain `0` in my file is a mistake, and never a verified zero, since exports often write it for "no data".
 
 ## Other rules
 - A request with several mistakes gets the error for the first one in its bytes, unless its body is too long. Ids are looked up only once the rest is valid.
