@@ -85,6 +85,8 @@ Lines are counted from 0, and listed in order. The reply ends with the name of e
 | 04 | needs a density, since just one of them is a volume. |
 | 08 | has its value in a unit that doesn't convert to the one asked for, such as kcal to g. |
 
+A verified zero adds zero, whatever the line's quantity and the value's basis. So it never has 02 or 04, though it may have 08.
+
 ### Rounding
 Conversions and sums are exact. Each total is rounded once, to the nearest millionth of its unit, and a half goes up. A trace can round to 0, but its result is still 02, and never a verified zero. Rounding for a label, as the law sets it, is left to the client.
 

@@ -1,5 +1,5 @@
 # Label Formula Lookup Wire
-A TCP server that looks up ingredients and totals a recipe's nutrients, in binary records. Every value has its unit and its basis. A total that would count an unknown as zero, or that needs a missing serving weight or density, is refused, and the ingredients responsible are named. PROTOCOL.md has the records, the errors and the rounding.
+A TCP server that looks up ingredients and totals a recipe's nutrients, in binary records. Every value has its unit and its basis. A total that would count an unknown as zero, or that needs a missing serving weight or density, is refused, and the ingredients responsible are named. A verified zero needs neither figure. PROTOCOL.md has the records, the errors and the rounding.
 
 ## Running it
     stet build
@@ -58,11 +58,11 @@ The proofs run from the file's bytes and a request's bytes to the reply's bytes.
 **A lookup or a total** (`talk.answer`):
 - A lookup gives that ingredient's name, weights and facts as they were loaded, each fact under its own nutrient's name.
 - A recipe gets one result for each nutrient that it asks for, in order and under that nutrient's name. Each line counts with its own amount, and its own ingredient's value and weights.
-- A total is refused exactly when a line's value is unknown or can't be converted. The refusal lists every such line, in order, and no other.
-- A line's reasons are just those that apply. A serving weight or a density is asked for only if it's missing and the line can't be added without it.
+- A total is refused exactly when a line's value is unknown, or its unit doesn't convert, or it's a measured value whose basis doesn't. The refusal lists every such line, in order, and no other.
+- A line's reasons are just those that apply. A serving weight or a density is asked for only if it's missing and the line can't be added without it, and so only for a measured value.
 - The reply names each ingredient that a refusal mentions, once, and no other.
-- A total is a verified zero exactly when all its values are, and all can be converted.
-- Any other total is the exact sum, in the unit and on the basis asked for, rounded once. It's called too large exactly when that's over a billion units.
+- A total is a verified zero exactly when all its values are, and all their units convert.
+- Any other total is the exact sum, in the unit and on the basis asked for, rounded once. A verified zero adds zero to it, in any amount of food. It's called too large exactly when that's over a billion units.
 - Every amount has its unit and basis, and an unknown or a refused total has no amount.
 - A request with ids that aren't in the file gets an error that lists those ids, and no others.
 

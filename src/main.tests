@@ -20,7 +20,7 @@ const arguments: [Str] = ["--listen", "127.0.0.1:8090", "--facts", "facts.csv"]
 
 fn with_server(scenario: fn()) { with_file(pantry, scenario) }
 
-fn with_file(file: Str, scenario: fn()) {
+fn with_file(file: [u8], scenario: fn()) {
   scenarios.run(main, settings: arguments, files: [("facts.csv", file)], scenario)
 }
 
@@ -176,13 +176,13 @@ test "an unknown refuses its own nutrient's total, and its ingredient is named o
 
 test "a reply names the ingredients behind all its refusals, and no others" with scenarios {
   with_server(() => {
-    lines = [line(1, 1, g), line(4, 1, serving), line(3, 1, ml)]
+    lines = [line(3, 1, g), line(4, 1, serving), line(1, 1, ml)]
     expect send("a", total(lines, [want("energy", kcal), want("fiber", g)])) == totals(
       [
-        name("energy") + hex("03 01  02 00000003 04"),
-        name("fiber") + hex("03 02  01 00000004 01  02 00000003 04"),
+        name("energy") + hex("03 01  02 00000001 04"),
+        name("fiber") + hex("03 02  01 00000004 01  02 00000001 04"),
       ],
-      [id(3) + name("Sugar"), id(4) + name("Stock cube")],
+      [id(1) + name("Flour"), id(4) + name("Stock cube")],
     )
   })
 }
@@ -207,6 +207,54 @@ test "a conversion that can't be made is refused, with the reason" with scenario
       == totals([name("energy") + hex("03 01  00 00000003 08")], [id(3) + name("Sugar")])
     expect send("a", total([line(4, 1, ml)], [want("energy", g)]))
       == totals([name("energy") + hex("03 01  00 00000004 0e")], [id(4) + name("Stock cube")])
+  })
+}
+
+const example_file: [u8] = embed "../examples/facts.csv"
+
+test "a verified zero with no serving weight adds zero, while other values are still refused"
+    with scenarios {
+  with_file(example_file, () => {
+    wanted = [want("protein", g), want("energy", kcal), want("fiber", g)]
+    expect send("a", total([line(1, 250, g), line(5, 20, g)], wanted)) == totals(
+      [
+        name("protein") + measured(25_750_000, g, whole_recipe),
+        name("energy") + hex("03 01  01 00000005 02"),
+        name("fiber") + hex("03 01  01 00000005 01"),
+      ],
+      [id(5) + name("Vanilla syrup")],
+    )
+  })
+}
+
+test "a verified zero with no density is refused only for its unit" with scenarios {
+  with_file(example_file, () => {
+    wanted = [want("sodium", mg), want("energy", kcal), want("protein", kcal)]
+    expect send("a", total([line(3, 100, ml)], wanted)) == totals(
+      [
+        name("sodium") + zero(mg, whole_recipe),
+        name("energy") + hex("03 01  00 00000003 04"),
+        name("protein") + hex("03 01  00 00000003 08"),
+      ],
+      [id(3) + name("White sugar")],
+    )
+  })
+}
+
+test "a refusal doesn't name the ingredients whose values are verified zeros" with scenarios {
+  with_file(example_file, () => {
+    lines = [line(3, 100, ml), line(2, 1, serving), line(5, 20, ml)]
+    expect send("a", total(lines, [want("protein", g)]))
+      == totals([name("protein") + hex("03 01  01 00000002 02")], [id(2) + name("Whole milk")])
+  })
+}
+
+test "verified zeros that can't be weighed add nothing to a portion" with scenarios {
+  with_file(example_file, () => {
+    lines = [line(3, 100, ml), line(2, 1, serving), line(1, 100, g)]
+    per_serving = portion(quantity(1, serving), of: quantity(4, serving))
+    expect send("a", total(lines, [want("fiber", g)], per_serving))
+      == totals([name("fiber") + measured(675_000, g, per_serving)])
   })
 }
 

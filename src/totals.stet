@@ -37,6 +37,15 @@ pub fn total(parts: [Part], unit: NutrientUnit, basis: Basis = :whole_recipe) ->
   claim if parts.any(part => part.fact is :unknown) { result is :refused(_) }
   claim is_total_of(result, parts, unit, basis)
 
+  // Nobody is sent to find a weight that can't change the answer.
+  claim if result is :refused(culprits) {
+    every culprit in culprits {
+      if culprit.gaps.serving_weight or culprit.gaps.density {
+        parts.get(culprit.line)?.fact is some(:known(Value { amount: :measured(_), .. }))
+      }
+    }
+  }
+
   culprits = find_culprits(parts, unit)
   if not culprits.is_empty() { return :refused(culprits) }
   if parts.all(part => part.fact is :known(Value { amount: :verified_zero, .. })) {
@@ -66,16 +75,17 @@ fn find_culprits(parts: [Part], unit: NutrientUnit) -> List<Culprit> {
   culprits
 }
 
-// A verified zero needs the same conversions as any other value.
 fn Part.gaps(self, unit: NutrientUnit) -> Gaps {
   claim (result == Gaps {}) == is_usable(self, unit)
   claim result == what_is_lacking(self, unit)
 
   :known(value) = @fact else return Gaps { value: true }
+  matching_unit = value.unit.dimension != unit.dimension
+  if value.amount is :verified_zero { return Gaps { matching_unit } }
   Gaps {
     serving_weight: @weights.serving is none and conversion.crosses(@used, value.basis, :servings),
     density: @weights.density is none and conversion.crosses(@used, value.basis, :volume),
-    matching_unit: value.unit.dimension != unit.dimension,
+    matching_unit,
   }
 }
 
@@ -103,7 +113,7 @@ fn Part.contribution(self) -> Fraction? {
 
   :known(value) = @fact else return none
   amount = match value.amount {
-    :verified_zero => 0
+    :verified_zero => return Fraction(0, 1)  // Zero is zero in any amount of food.
     :measured(millionths) => millionths
   }
 
@@ -140,11 +150,13 @@ pub spec fn is_total_of(total: Total, parts: [Part], unit: NutrientUnit, basis: 
 // In millionths.
 const billion = 1_000_000_000 * 1_000_000
 
-// A value can be added if it's known, and both its unit and its basis can be converted.
+// A value can be added if it's known and its unit can be converted. Unless it's a verified zero,
+// its basis has to be converted too.
 pub spec fn is_usable(part: Part, unit: NutrientUnit) -> Bool {
   :known(value) = part.fact else return false
   value.unit.dimension == unit.dimension
-    and (part.used.unit.dimension == value.basis.unit.dimension
+    and (is_verified_zero(part)
+      or part.used.unit.dimension == value.basis.unit.dimension
       or (can_be_weighed(part.used, part.weights) and can_be_weighed(value.basis, part.weights)))
 }
 
@@ -171,17 +183,16 @@ pub spec fn blames_exactly(culprits: [Culprit], parts: [Part], unit: NutrientUni
     and every at in 1..culprits.size { culprits[at - 1].line < culprits[at].line }
 }
 
-// Two amounts of food are weighed only if they're of different kinds.
+// Two amounts of food are weighed only for a measured value, and if they're of different kinds.
 spec fn what_is_lacking(part: Part, unit: NutrientUnit) -> Gaps {
   :known(value) = part.fact else return Gaps { value: true }
   (used, basis) = (part.used.unit.dimension, value.basis.unit.dimension)
+  is_weighed = value.amount is :measured(_) and used != basis
   Gaps {
-    serving_weight: used != basis
+    serving_weight: is_weighed
       and (used is :servings or basis is :servings)
       and part.weights.serving is none,
-    density: used != basis
-      and (used is :volume or basis is :volume)
-      and part.weights.density is none,
+    density: is_weighed and (used is :volume or basis is :volume) and part.weights.density is none,
     matching_unit: value.unit.dimension != unit.dimension,
   }
 }
@@ -222,7 +233,7 @@ spec fn is_exactly(actual: Fraction, exact: Ratio) -> Bool {
 // A line adds its value, times the food that's used, over the food that the value describes.
 spec fn exact_contribution(part: Part) -> Ratio {
   :known(value) = part.fact else return Ratio { top: 0, bottom: 0 }  // This isn't a number.
-  amount = if value.amount is :measured(millionths) { millionths } else { 0 }
+  :measured(amount) = value.amount else return Ratio { top: 0, bottom: 1 }
   Ratio {
     top: conversion.common_size(part.used, value.basis, part.weights) * (amount * value.unit.size),
     bottom: conversion.common_size(value.basis, part.used, part.weights),

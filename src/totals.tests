@@ -43,6 +43,14 @@ test "verified zeros add up" {
     == :measured(3_000_000)
 }
 
+test "a verified zero needs no serving weight or density, but its unit has to convert" {
+  part = zero(each("20 g", "1 l", "2 serving"), per: each("100 g", "100 ml", "1 serving"))
+  expect total([part], :milligram) == :verified_zero
+  expect total([part, measured("50 g", "3", :gram, per: "100 g")], :gram) == :measured(1_500_000)
+  expect total([part], :kilocalorie)
+    == :refused([Culprit { line: 0, gaps: Gaps { matching_unit: true } }])
+}
+
 test "every unknown is named, however little of it is used" {
   expect total([unknown("0.000001 mcg"), zero("1 g", per: "1 g"), unknown("1 kg")], :gram)
     == :refused([
@@ -54,7 +62,7 @@ test "every unknown is named, however little of it is used" {
 test "a refusal says all that each line lacks" {
   parts = [
     measured("1 g", "1", :gram, per: "1 serving"),
-    zero("1 ml", per: "100 g"),
+    measured("1 ml", "1", :gram, per: "100 g"),
     measured("1 ml", "1", :gram, per: "1 serving"),
     measured("1 g", "1", :international, per: "1 g"),
   ]

@@ -37,8 +37,10 @@ def contribution(ingredient, used, nutrient, unit):
     fact = ingredient.facts.get(nutrient, ("unknown",))
     if fact[0] == "unknown":
         return 1, None
-    _, value, basis = fact
+    status, value, basis = fact
     gaps = 0 if unit in family(value[1]) else 8
+    if status == "zero":
+        return gaps, None if gaps else Fraction(0)
 
     def grams(food):
         nonlocal gaps
