@@ -37,7 +37,7 @@ It has to end with a line break, LF or CRLF, or else it may have been cut short,
 
 A number is from 0.000001 to 1000000000, with at most six decimal places. PROTOCOL.md lists the units, whose case matters.
 
-In a nutrient's heading, each Unicode space (category Zs), such as a no-break space, counts as one plain space. Lookups and totals use the name with plain spaces, and two headings that then have the same name are a mistake. Nothing else counts as alike: `Fat` and `fat` are two nutrients, a name in a request is matched byte for byte, and other cells keep their spaces as they are.
+In a nutrient's heading, each Unicode space (category Zs), such as a no-break space, counts as one plain space. Lookups and totals use the name with plain spaces, and two headings that then have the same name are a mistake. Nothing else counts as alike: `Fat` and `fat` are two nutrients, a name in a request is matched byte for byte, and a no-break space in any other cell, such as an ingredient's name, stays as it is.
 
 ## What's proved
 The proofs run from the file's bytes and a request's bytes to the reply's bytes. They take Stet's own libraries, such as those for CSV, Unicode, decimals and sockets, as given. They're about calls that return, so they don't rule out a panic.
