@@ -14,9 +14,15 @@ None.
 8. I'm never served a value from a file whose last line is unfinished.
 9. The kind of space in a nutrient's heading never changes an answer.
 10. A plain `0` in my file is a mistake, and never a verified zero, since exports often write it for "no data".
+11. Splitting a recipe into preparations never changes its total. I get what one flat recipe of the exactly scaled ingredients would give, rounded once.
+12. A preparation never hides an unknown, or a missing serving weight or density. I'm told which ingredient it is, however deep it lies.
+13. A preparation that I send never drops off the label. If no line uses it, I get an error and no total.
+14. A yield is never worked out from the ingredients, or converted to another kind. A line that needs a missing one gets an error, even if all its values are zeros.
 
 ## Other rules
 - A request with several mistakes gets the error for the first one in its bytes, unless its body is too long. Ids are looked up only once the rest is valid.
+- In a formula, a preparation's number is checked before the quantity that follows it, and a count of yields before the yields. A missing or repeated kind of yield is found at that quantity's unit.
+- However often its preparations are reused, the heaviest formula takes a few seconds at most.
 - A request that's still incomplete when its connection closes or times out gets no reply.
 - In a search, accents count, so `creme` doesn't find `Crème`. The Turkish İ and ı don't match i and I.
 - Two ingredients may have the same name. Two nutrients may not.
