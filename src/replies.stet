@@ -3,7 +3,7 @@ import ./catalog { Fact, Ingredient, IngredientId, Name, Value }
 import ./frames { Frame }
 import ./layouts { basis_bytes, quantity_bytes, text_bytes }
 import ./recipes { Item }
-import ./requests { Rejection, TotalRequest }
+import ./requests { Query, Rejection }
 import ./search { Page }
 import ./totals { Basis, Culprit, Gaps, Total }
 import ./units { FoodUnit, Millionths, NutrientUnit, Quantity }
@@ -58,15 +58,15 @@ pub fn matches(page: Page) -> Frame {
 }
 
 // There's one result for each nutrient that the request wants.
-pub fn recipe_totals(request: TotalRequest, items: [Item], results: [Total]) -> Frame {
-  claim is_totals_reply(result, request, items, results)
+pub fn recipe_totals(query: Query, items: [Item], results: [Total]) -> Frame {
+  claim is_totals_reply(result, query, items, results)
 
   var body: List<u8> = [u8(results.size)]
   for at, total in results {
-    invariant body == big_endian_bytes(results.size, 1) + results_bytes(request, items, results, at)
+    invariant body == big_endian_bytes(results.size, 1) + results_bytes(query, items, results, at)
 
-    put_name(edit body, request.wanted[at].nutrient)
-    put_total(edit body, total, request.wanted[at].unit, request.basis, items)
+    put_name(edit body, query.wanted[at].nutrient)
+    put_total(edit body, total, query.wanted[at].unit, query.basis, items)
   }
 
   blamed = blamed_names(items, results)
@@ -236,31 +236,21 @@ spec fn named_facts_bytes(nutrients: [Name], facts: [Fact], count: Int) -> List<
   })
 }
 
-pub spec fn is_totals_reply(
-  reply: Frame,
-  request: TotalRequest,
-  items: [Item],
-  results: [Total],
-) -> Bool {
+pub spec fn is_totals_reply(reply: Frame, query: Query, items: [Item], results: [Total]) -> Bool {
   reply.kind == 0x82 and any names: Map<IngredientId, Name> {
     are_the_blamed(names, items, results)
       and reply.body
         == big_endian_bytes(results.size, 1)
-          + results_bytes(request, items, results, results.size)
+          + results_bytes(query, items, results, results.size)
           + names_bytes(names)
   }
 }
 
 // Each of the first `count` results is under the name, and in the unit, that was asked for it.
-spec fn results_bytes(
-  request: TotalRequest,
-  items: [Item],
-  results: [Total],
-  count: Int,
-) -> List<u8> {
+spec fn results_bytes(query: Query, items: [Item], results: [Total], count: Int) -> List<u8> {
   range_list(0, count).flat_map(at => {
-    if request.wanted.get(at) is some(wanted) and results.get(at) is some(total) {
-      text_bytes(wanted.nutrient) + total_bytes(total, wanted.unit, request.basis, items)
+    if query.wanted.get(at) is some(wanted) and results.get(at) is some(total) {
+      text_bytes(wanted.nutrient) + total_bytes(total, wanted.unit, query.basis, items)
     } else {
       []
     }

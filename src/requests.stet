@@ -7,9 +7,13 @@ import ./recipes { Line }
 import ./totals { Basis, Portion }
 import ./units { FoodUnit, Millionths, NutrientUnit, Quantity, Unit }
 
-pub type Request = lookup(IngredientId) | total(TotalRequest) | search(skip: u32, text: Text)
+pub type Request =
+  | lookup(IngredientId)
+  | total(lines: List<Line>, query: Query)
+  | search(skip: u32, text: Text)
 
-pub data TotalRequest { lines: List<Line>, wanted: List<Wanted>, basis: Basis }
+// The totals that a client wants, whatever food they're of.
+pub data Query { wanted: List<Wanted>, basis: Basis }
 pub data Wanted { nutrient: Name, unit: NutrientUnit }
 
 // Why a request wasn't answered.
@@ -41,26 +45,25 @@ pub fn decode(frame: Frame) -> Request {
 fn read_request(kind: u8, edit input: cursor.Cursor) -> Request {
   match kind {
     1 => :lookup(input.be32())
-    2 => :total(read_total(edit input))
+    2 => :total(read_lines(edit input), read_query(edit input))
     3 => :search(input.be32(), read_text(edit input))
     else => fail Rejection.unknown_kind
   }
 }
 
-fn read_total(edit input: cursor.Cursor) -> TotalRequest {
+fn read_query(edit input: cursor.Cursor) -> Query {
   claim if succeeds {
-    old input.rest == recipe_bytes(result) + input.rest and has_valid_counts(result)
+    old input.rest == query_bytes(result) + input.rest and 1 <= result.wanted.size <= 255
   }
 
-  claim every sent: TotalRequest {
-    if (old input.rest).starts_with(recipe_bytes(sent)) and has_valid_counts(sent) {
+  claim every sent: Query {
+    if (old input.rest).starts_with(query_bytes(sent)) and 1 <= sent.wanted.size <= 255 {
       succeeds and result == sent
     }
   }
 
-  lines = read_lines(edit input)
   wanted = read_nutrients(edit input)
-  TotalRequest { lines, wanted, basis: read_basis(edit input) }
+  Query { wanted, basis: read_basis(edit input) }
 }
 
 fn read_lines(edit input: cursor.Cursor) -> List<Line> {
@@ -202,20 +205,18 @@ fn read_unit(edit input: cursor.Cursor) -> Unit {
 pub spec fn spells(frame: Frame, request: Request) -> Bool {
   match request {
     :lookup(id) => frame.kind == 1 and frame.body == big_endian_bytes(id, 4)
-    :total(recipe) =>
-      frame.kind == 2 and has_valid_counts(recipe) and frame.body == recipe_bytes(recipe)
+    :total(lines, query) => frame.kind == 2
+      and 1 <= lines.size <= 255
+      and 1 <= query.wanted.size <= 255
+      and frame.body == lines_bytes(lines) + query_bytes(query)
     :search(skip, text) => frame.kind == 3
       and text.size <= 255
       and frame.body == big_endian_bytes(skip, 4) + text_bytes(text)
   }
 }
 
-spec fn has_valid_counts(recipe: TotalRequest) -> Bool {
-  1 <= recipe.lines.size <= 255 and 1 <= recipe.wanted.size <= 255
-}
-
-spec fn recipe_bytes(recipe: TotalRequest) -> List<u8> {
-  lines_bytes(recipe.lines) + nutrients_bytes(recipe.wanted) + basis_bytes(recipe.basis)
+spec fn query_bytes(query: Query) -> List<u8> {
+  nutrients_bytes(query.wanted) + basis_bytes(query.basis)
 }
 
 spec fn lines_bytes(lines: [Line]) -> List<u8> {

@@ -4,9 +4,9 @@ import tasks
 import server/listener
 import ./catalog { Catalog, IngredientId }
 import ./frames { Frame }
-import ./recipes { Item }
+import ./recipes { Item, Line }
 import ./replies
-import ./requests { TotalRequest }
+import ./requests { Query }
 import ./search
 import ./totals { Total }
 
@@ -82,8 +82,8 @@ fn answer(known: Catalog, frame: Frame) -> Frame uses tasks {
     succeeds and answers_lookup(result, known, id)
   }
 
-  claim if succeeds and requests.decode(frame) returns :total(recipe) {
-    answers_recipe(result, known, recipe)
+  claim if succeeds and requests.decode(frame) returns :total(lines, query) {
+    answers_recipe(result, known, lines, query)
   }
 
   // Only a shutdown leaves a request with no answer.
@@ -95,28 +95,28 @@ fn answer(known: Catalog, frame: Frame) -> Frame uses tasks {
       found = known.ingredients.get(id) else return replies.rejected(:no_such_ingredient, [id])
       replies.ingredient(id, found, known.nutrients)
     }
-    :total(recipe) => answer_recipe(known, recipe)
+    :total(lines, query) => answer_recipe(known, lines, query)
     :search(skip, text) => replies.matches(search.find(known, text, skip))
   }
 }
 
-fn answer_recipe(known: Catalog, recipe: TotalRequest) -> Frame uses tasks {
-  claim if succeeds { answers_recipe(result, known, recipe) }
+fn answer_recipe(known: Catalog, lines: [Line], query: Query) -> Frame uses tasks {
+  claim if succeeds { answers_recipe(result, known, lines, query) }
 
-  items = recipes.resolve(known, recipe.lines) catch missing {
+  items = recipes.resolve(known, lines) catch missing {
     return replies.rejected(:no_such_ingredient, missing.ids)
   }
 
-  replies.recipe_totals(recipe, items, total_nutrients(known, items, recipe))
+  replies.recipe_totals(query, items, total_nutrients(known, items, query))
 }
 
-fn total_nutrients(known: Catalog, items: [Item], recipe: TotalRequest) -> List<Total> uses tasks {
-  claim if succeeds { are_totals_of(result, known, items, recipe) }
+fn total_nutrients(known: Catalog, items: [Item], query: Query) -> List<Total> uses tasks {
+  claim if succeeds { are_totals_of(result, known, items, query) }
 
-  recipe.wanted.map(wanted => {
+  query.wanted.map(wanted => {
     // The hardest request takes a tenth of a second, and there may be thousands in hand.
     if not wait_for_turn() { fail listener.EndReason.draining }
-    recipes.total(known, items, wanted.nutrient, wanted.unit, recipe.basis)
+    recipes.total(known, items, wanted.nutrient, wanted.unit, query.basis)
   })
 }
 
@@ -141,30 +141,25 @@ spec fn answers_lookup(reply: Frame, known: Catalog, id: IngredientId) -> Bool {
   replies.is_lookup_reply(reply, id, found, known.nutrients)
 }
 
-spec fn answers_recipe(reply: Frame, known: Catalog, recipe: TotalRequest) -> Bool {
-  if recipe.lines.any(line => not known.ingredients.has(line.id)) {
+spec fn answers_recipe(reply: Frame, known: Catalog, lines: [Line], query: Query) -> Bool {
+  if lines.any(line => not known.ingredients.has(line.id)) {
     return any ids: List<IngredientId> {
-      recipes.are_the_missing(ids, recipe.lines, known)
+      recipes.are_the_missing(ids, lines, known)
         and replies.is_rejection(reply, :no_such_ingredient, ids)
     }
   }
 
   any items: List<Item> {
-    recipes.are_resolved(items, recipe.lines, known) and any results: List<Total> {
-      are_totals_of(results, known, items, recipe)
-        and replies.is_totals_reply(reply, recipe, items, results)
+    recipes.are_resolved(items, lines, known) and any results: List<Total> {
+      are_totals_of(results, known, items, query)
+        and replies.is_totals_reply(reply, query, items, results)
     }
   }
 }
 
 // There's one result for each nutrient that was asked for, in its unit and on the request's basis.
-spec fn are_totals_of(
-  results: [Total],
-  known: Catalog,
-  items: [Item],
-  recipe: TotalRequest,
-) -> Bool {
-  results.size == recipe.wanted.size and every at, wanted in recipe.wanted {
-    recipes.is_total_of(results[at], known, items, wanted.nutrient, wanted.unit, recipe.basis)
+spec fn are_totals_of(results: [Total], known: Catalog, items: [Item], query: Query) -> Bool {
+  results.size == query.wanted.size and every at, wanted in query.wanted {
+    recipes.is_total_of(results[at], known, items, wanted.nutrient, wanted.unit, query.basis)
   }
 }
