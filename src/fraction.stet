@@ -1,6 +1,6 @@
 // Exact fractions, so that a total is rounded only once. They aren't reduced, since a recipe has
 // few enough lines that a sum stays small.
-import big { Integer }
+import big { Integer, Nat }
 
 pub type Fraction { top: Integer, bottom: Integer }
   claim @top.value() >= 0 and @bottom.value() > 0
@@ -40,6 +40,21 @@ pub fn Fraction.times(self, other: Fraction) -> Fraction {
   claim result.denominator() == @denominator() * other.denominator()
 
   Fraction { top: @top.mul(other.top), bottom: @bottom.mul(other.bottom) }
+}
+
+pub fn Fraction.times_count(take self, count: Nat) -> Fraction {
+  claim result.numerator() == @numerator() * count.value()
+  claim result.denominator() == @denominator()
+
+  Fraction { top: @top.magnitude.mul(count).to_integer(), bottom: @bottom }
+}
+
+pub fn Fraction.over_count(take self, count: Nat) -> Fraction {
+  require not count.is_zero()
+  claim result.numerator() == @numerator()
+  claim result.denominator() == @denominator() * count.value()
+
+  Fraction { top: @top, bottom: @bottom.magnitude.mul(count).to_integer() }
 }
 
 // Whether `whole` is the whole number nearest to top / bottom, where a half goes up.

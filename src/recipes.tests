@@ -15,7 +15,8 @@ fn total_of(recipe: [(IngredientId, Str)], nutrient: Str) -> Total {
     Line { id, used: units.parse_quantity(used) else panic("not a quantity") }
   })
 
-  total(known, resolve(known, lines), nutrient, :gram, :whole_recipe)
+  whole = Recipe(lines)
+  total(known, resolve(known, whole.lines), whole.batches, nutrient, :gram, :whole_recipe)
 }
 
 test "each line has its own amount, weights and value" {

@@ -86,11 +86,11 @@ fn blamed_names(items: [Item], results: [Total]) -> Map<IngredientId, Name> {
     for at, culprit in culprits {
       invariant has_all_blamed(blamed, items, results[..done])
       invariant every earlier in culprits[..at] {
-        earlier.line < items.size and blamed.has(items[earlier.line].id)
+        earlier.line < items.size and blamed.has(items[earlier.line].line.id)
       }
 
       item = items[culprit.line]
-      if not blamed.has(item.id) { blamed[item.id] = item.ingredient.name }
+      if not blamed.has(item.line.id) { blamed[item.line.id] = item.ingredient.name }
     }
   }
 
@@ -147,8 +147,9 @@ fn put_refusal(edit out: List<u8>, culprits: [Culprit], items: [Item]) {
         + big_endian_bytes(culprits.size, 1)
         + culprits[..at].flat_map(each => culprit_bytes(each, items))
 
-    out.push(u8(culprit.line))
-    out.put_be32(items[culprit.line].id)
+    line = items[culprit.line].line
+    out.push(u8(line.number))
+    out.put_be32(line.id)
     out.push(gap_bits(culprit.gaps))
   }
 }
@@ -264,14 +265,14 @@ spec fn are_the_blamed(names: Map<IngredientId, Name>, items: [Item], results: [
 
 spec fn has_all_blamed(names: Map<IngredientId, Name>, items: [Item], results: [Total]) -> Bool {
   every line, item in items {
-    if is_blamed(line, results) { names.has(item.id) }
+    if is_blamed(line, results) { names.has(item.line.id) }
   }
 }
 
 spec fn has_only_blamed(names: Map<IngredientId, Name>, items: [Item], results: [Total]) -> Bool {
   every id, name in names {
     any line, item in items {
-      is_blamed(line, results) and item.id == id and item.ingredient.name == name
+      is_blamed(line, results) and item.line.id == id and item.ingredient.name == name
     }
   }
 }
@@ -320,7 +321,9 @@ spec fn refusal_bytes(culprits: [Culprit], items: [Item]) -> List<u8> {
 
 spec fn culprit_bytes(culprit: Culprit, items: [Item]) -> List<u8> {
   item = items.get(culprit.line) else return []
-  big_endian_bytes(culprit.line, 1) + big_endian_bytes(item.id, 4) + [gaps_byte(culprit.gaps)]
+  big_endian_bytes(item.line.number, 1)
+    + big_endian_bytes(item.line.id, 4)
+    + [gaps_byte(culprit.gaps)]
 }
 
 spec fn gaps_byte(gaps: Gaps) -> u8 {

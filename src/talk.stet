@@ -1,10 +1,11 @@
 // Handles one connection: it reads each request whole, and only then works out the reply.
+import big { Nat }
 import net
 import tasks
 import server/listener
 import ./catalog { Catalog, IngredientId }
 import ./frames { Frame }
-import ./recipes { Item, Line }
+import ./recipes { Item, Line, Recipe }
 import ./replies
 import ./requests { Query }
 import ./search
@@ -45,7 +46,7 @@ pub fn handle_connection(edit connection: listener.Connection, known: Catalog) {
   claim never uses network except [frames.read, listener.Connection.send]
 
   // However many requests are in hand, a shutdown waits for at most one nutrient's total of each.
-  claim before totals.total(_, _, _) {
+  claim before totals.total(_, _, _, _) {
     last wait_for_turn returned true and totals.total.calls.size < wait_for_turn.calls.size
   }
 
@@ -83,7 +84,7 @@ fn answer(known: Catalog, frame: Frame) -> Frame uses tasks {
   }
 
   claim if succeeds and requests.decode(frame) returns :total(lines, query) {
-    answers_recipe(result, known, lines, query)
+    answers_lines(result, known, lines, query)
   }
 
   // Only a shutdown leaves a request with no answer.
@@ -95,28 +96,29 @@ fn answer(known: Catalog, frame: Frame) -> Frame uses tasks {
       found = known.ingredients.get(id) else return replies.rejected(:no_such_ingredient, [id])
       replies.ingredient(id, found, known.nutrients)
     }
-    :total(lines, query) => answer_recipe(known, lines, query)
+    :total(lines, query) => answer_recipe(known, Recipe(lines), query)
     :search(skip, text) => replies.matches(search.find(known, text, skip))
   }
 }
 
-fn answer_recipe(known: Catalog, lines: [Line], query: Query) -> Frame uses tasks {
-  claim if succeeds { answers_recipe(result, known, lines, query) }
+fn answer_recipe(known: Catalog, recipe: Recipe, query: Query) -> Frame uses tasks {
+  claim if succeeds { answers_recipe(result, known, recipe, query) }
 
-  items = recipes.resolve(known, lines) catch missing {
+  items = recipes.resolve(known, recipe.lines) catch missing {
     return replies.rejected(:no_such_ingredient, missing.ids)
   }
 
-  replies.recipe_totals(query, items, total_nutrients(known, items, query))
+  replies.recipe_totals(query, items, total_nutrients(known, items, recipe.batches, query))
 }
 
-fn total_nutrients(known: Catalog, items: [Item], query: Query) -> List<Total> uses tasks {
-  claim if succeeds { are_totals_of(result, known, items, query) }
+fn total_nutrients(known: Catalog, items: [Item], batches: Nat, query: Query) -> List<Total>
+    uses tasks {
+  claim if succeeds { are_totals_of(result, known, items, batches, query) }
 
   query.wanted.map(wanted => {
     // The hardest request takes a tenth of a second, and there may be thousands in hand.
     if not wait_for_turn() { fail listener.EndReason.draining }
-    recipes.total(known, items, wanted.nutrient, wanted.unit, query.basis)
+    recipes.total(known, items, batches, wanted.nutrient, wanted.unit, query.basis)
   })
 }
 
@@ -141,25 +143,45 @@ spec fn answers_lookup(reply: Frame, known: Catalog, id: IngredientId) -> Bool {
   replies.is_lookup_reply(reply, id, found, known.nutrients)
 }
 
-spec fn answers_recipe(reply: Frame, known: Catalog, lines: [Line], query: Query) -> Bool {
-  if lines.any(line => not known.ingredients.has(line.id)) {
+spec fn answers_lines(reply: Frame, known: Catalog, lines: [Line], query: Query) -> Bool {
+  any recipe: Recipe {
+    recipes.is_unscaled(recipe, lines) and answers_recipe(reply, known, recipe, query)
+  }
+}
+
+spec fn answers_recipe(reply: Frame, known: Catalog, recipe: Recipe, query: Query) -> Bool {
+  if recipe.lines.any(line => not known.ingredients.has(line.id)) {
     return any ids: List<IngredientId> {
-      recipes.are_the_missing(ids, lines, known)
+      recipes.are_the_missing(ids, recipe.lines, known)
         and replies.is_rejection(reply, :no_such_ingredient, ids)
     }
   }
 
   any items: List<Item> {
-    recipes.are_resolved(items, lines, known) and any results: List<Total> {
-      are_totals_of(results, known, items, query)
+    recipes.are_resolved(items, recipe.lines, known) and any results: List<Total> {
+      are_totals_of(results, known, items, recipe.batches, query)
         and replies.is_totals_reply(reply, query, items, results)
     }
   }
 }
 
 // There's one result for each nutrient that was asked for, in its unit and on the request's basis.
-spec fn are_totals_of(results: [Total], known: Catalog, items: [Item], query: Query) -> Bool {
+spec fn are_totals_of(
+  results: [Total],
+  known: Catalog,
+  items: [Item],
+  batches: Nat,
+  query: Query,
+) -> Bool {
   results.size == query.wanted.size and every at, wanted in query.wanted {
-    recipes.is_total_of(results[at], known, items, wanted.nutrient, wanted.unit, query.basis)
+    recipes.is_total_of(
+      results[at],
+      known,
+      items,
+      batches,
+      wanted.nutrient,
+      wanted.unit,
+      query.basis,
+    )
   }
 }

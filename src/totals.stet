@@ -1,11 +1,15 @@
 // Totals one nutrient over a recipe, or says which lines prevent that.
+import big { Nat }
 import ./catalog { Fact, Value, Weights }
 import ./conversion
 import ./fraction { Fraction }
 import ./units { NutrientUnit, Quantity }
 
-// One line of a recipe, with what's known of the nutrient in its ingredient.
-pub data Part { used: Quantity, weights: Weights, fact: Fact }
+pub const one_batch: Nat = Nat.from_u64(1)
+
+// One line of a recipe, with what's known of the nutrient in its ingredient. It's used once in each
+// of `batches`.
+pub data Part { used: Quantity, batches: Nat = one_batch, weights: Weights, fact: Fact }
 
 // What a line lacks. An unknown has no unit or basis, so it lacks only its value.
 pub data Gaps {
@@ -15,7 +19,7 @@ pub data Gaps {
   matching_unit: Bool = false,
 }
 
-// Lines are counted from 0.
+// `line` is a position among the parts, counted from 0.
 pub data Culprit { line: Size, gaps: Gaps }
 
 // The amount of food that a total describes.
@@ -30,12 +34,18 @@ pub type Total =
   | refused(List<Culprit>)
   | too_large
 
-pub fn total(parts: [Part], unit: NutrientUnit, basis: Basis = :whole_recipe) -> Total {
-  require not parts.is_empty()
+// Together the parts make `batches` of the recipe, and the total is for one.
+pub fn total(
+  parts: [Part],
+  unit: NutrientUnit,
+  basis: Basis = :whole_recipe,
+  batches: Nat = one_batch,
+) -> Total {
+  require not parts.is_empty() and not batches.is_zero()
 
   // An unknown never ends up in a total.
   claim if parts.any(part => part.fact is :unknown) { result is :refused(_) }
-  claim is_total_of(result, parts, unit, basis)
+  claim is_total_of(result, parts, unit, basis, batches)
 
   // Nobody is sent to find a weight that can't change the answer.
   claim if result is :refused(culprits) {
@@ -52,7 +62,7 @@ pub fn total(parts: [Part], unit: NutrientUnit, basis: Basis = :whole_recipe) ->
     return :verified_zero
   }
 
-  in_unit = add_up(parts).times(basis.share()).times(Fraction(1, unit.size))
+  in_unit = add_up(parts).over_count(batches).times(basis.share()).times(Fraction(1, unit.size))
   :measured(in_unit.rounded(units.max_millionths) else return :too_large)
 }
 
@@ -118,17 +128,23 @@ fn Part.contribution(self) -> Fraction? {
   }
 
   times = try conversion.ratio(@used, value.basis, @weights)
-  times.times(Fraction(i128(amount) * value.unit.size, 1))
+  times.times(Fraction(i128(amount) * value.unit.size, 1)).times_count(@batches)
 }
 
 // ## The rules that the claims state
 // These are worded from the spec, and call none of the code above.
 
 // Whether `total` is the one right answer for these lines.
-pub spec fn is_total_of(total: Total, parts: [Part], unit: NutrientUnit, basis: Basis) -> Bool {
+pub spec fn is_total_of(
+  total: Total,
+  parts: [Part],
+  unit: NutrientUnit,
+  basis: Basis,
+  batches: Nat,
+) -> Bool {
   can_be_added = every part in parts { is_usable(part, unit) }
   are_all_zero = every part in parts { is_verified_zero(part) }
-  exact = exact_total(parts, unit, basis)
+  exact = exact_total(parts, unit, basis, batches)
   match total {
     :refused(culprits) => not can_be_added and blames_exactly(culprits, parts, unit)
     :verified_zero => can_be_added and are_all_zero
@@ -230,12 +246,14 @@ spec fn is_exactly(actual: Fraction, exact: Ratio) -> Bool {
   actual.numerator() == exact.top and actual.denominator() == exact.bottom
 }
 
-// A line adds its value, times the food that's used, over the food that the value describes.
+// In each batch, a line adds its value, times the food that's used, over the food that the value
+// describes.
 spec fn exact_contribution(part: Part) -> Ratio {
   :known(value) = part.fact else return Ratio { top: 0, bottom: 0 }  // This isn't a number.
   :measured(amount) = value.amount else return Ratio { top: 0, bottom: 1 }
   Ratio {
-    top: conversion.common_size(part.used, value.basis, part.weights) * (amount * value.unit.size),
+    top: conversion.common_size(part.used, value.basis, part.weights) * (amount * value.unit.size)
+      * part.batches.value(),
     bottom: conversion.common_size(value.basis, part.used, part.weights),
   }
 }
@@ -247,12 +265,13 @@ spec fn exact_sum(parts: [Part]) -> Ratio {
   Ratio { top: rest.top * last.bottom + last.top * rest.bottom, bottom: rest.bottom * last.bottom }
 }
 
-spec fn exact_total(parts: [Part], unit: NutrientUnit, basis: Basis) -> Ratio {
+spec fn exact_total(parts: [Part], unit: NutrientUnit, basis: Basis, batches: Nat) -> Ratio {
   sum = exact_sum(parts)
+  bottom = sum.bottom * batches.value()
   :portion(Portion { size, made }) = basis
-    else return Ratio { top: sum.top, bottom: sum.bottom * unit.size }
+    else return Ratio { top: sum.top, bottom: bottom * unit.size }
   Ratio {
     top: sum.top * (size.amount * size.unit.size),
-    bottom: sum.bottom * (made.amount * made.unit.size) * unit.size,
+    bottom: bottom * (made.amount * made.unit.size) * unit.size,
   }
 }

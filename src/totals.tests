@@ -87,6 +87,17 @@ test "a portion has its share of the exact total" {
   expect total(parts, :gram, portion("3 l", of: "1 ml")) == :measured(1_000_000_000)
 }
 
+test "each line counts once for each of its batches, and the total is for one batch of the recipe" {
+  gram = measured("1 g", "1", :gram, per: "1 g")
+  parts = [Part { ..gram, batches: Nat.from_u64(4) }, gram]
+  expect total(parts, :gram, batches: Nat.from_u64(3)) == :measured(1_666_667)
+  expect total(parts, :gram, portion("3 g", of: "5 g"), Nat.from_u64(3)) == :measured(1_000_000)
+
+  // Only the total can be too large.
+  many = Nat.from_u64(10).pow(100)
+  expect total([Part { ..gram, batches: many }], :gram, batches: many) == :measured(1_000_000)
+}
+
 test "a total over a billion units is too large" {
   most = measured("1 g", "1000000000", :gram, per: "1 g")
   expect total([most], :gram) == :measured(units.max_millionths)
