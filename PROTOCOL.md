@@ -90,6 +90,25 @@ A verified zero adds zero, whatever the line's quantity and the value's basis. S
 ### Rounding
 Conversions and sums are exact. Each total is rounded once, to the nearest millionth of its unit, and a half goes up. A trace can round to 0, but its result is still 02, and never a verified zero. Rounding for a label, as the law sets it, is left to the client.
 
+## Total a formula
+A formula is a product that's made in stages, such as a custard that goes into a filling that goes into a tart.
+
+    request, kind 04:  u8 count, count × preparation,
+                       lines (the product's),
+                       u8 count, count × (name of a nutrient, unit),
+                       basis
+    preparation:       lines, u8 count, count × quantity (its yields)
+    lines:             u8 count, count × line
+    line:              00, id, quantity        an ingredient
+                       01, u8, quantity        a preparation, by number
+    reply, kind 84:    laid out as kind 82
+
+There are 0 to 32 preparations, numbered from 0. A preparation may use only earlier ones, and the product may use any. Each has to be used on some line, and may be used on many. Each preparation and the product has at least one line, and there are at most 255 in all. Nothing is kept between requests. The nutrients and the basis work as in a recipe's total, and the basis describes the product.
+
+A preparation's **yields** say how much one batch makes once it's cooked, such as 1200 g and 1.125 l. It has one to three, with at most one weight, one volume and one number of servings. A yield is never worked out from the ingredients. A line that uses a preparation adds its share of the batch, which is the line's quantity over the yield of the same kind. Units of one kind convert as usual, and the share may be more than one batch.
+
+The results are those of one flat recipe of the exactly scaled ingredients. Only the final total is rounded, and only it can be too large. It's a verified zero when every ingredient's line, at any depth, has a verified zero whose unit converts. It's refused when any such line has a gap. The refusal lists each of those once, however often its preparation is used, and never a line that uses a preparation. Lines are counted from 0 through the whole request, in the order sent, including those that use preparations.
+
 ## Search by name
     request, kind 03:  u32 skip, u8 size, that many bytes of UTF-8
     reply, kind 83:    u32 matches, u8 count, count × (id, name)
@@ -102,11 +121,14 @@ An ingredient matches if its name contains the text, ignoring case and any space
 | Code | Meaning |
 |-|-|
 | 1 | The frame's kind isn't known. |
-| 2 | The body is malformed: it's cut short, has bytes left over, or has a bad name or basis. |
+| 2 | The body is malformed: it's cut short, has bytes left over, or has a bad name or basis. Or a formula has a line that begins with neither 00 nor 01, or a preparation with no yields, over three, or two of one kind. |
 | 3 | The body is over 65,536 bytes. The connection is then closed. |
 | 4 | The server is too busy for this connection, which is then closed. This may come before any request. |
-| 5 | The ids that follow aren't in the operator's file. Only this code has any ids. |
+| 5 | The ids that follow aren't in the operator's file. Each is listed once, in the order sent. Only this code has any ids. |
 | 6 | A unit isn't known, or can't be used there. |
 | 7 | A number is 0, or over 10^15. |
-| 8 | The recipe has no lines, or asks for no nutrients. |
-| 9 | The basis's two quantities aren't both weights, both volumes or both servings. The finished food has no serving weight or density to convert them by. |
+| 8 | A recipe, a preparation or a product has no lines, or the request asks for no nutrients. |
+| 9 | The basis's two quantities aren't both weights, both volumes or both servings. The finished food has no serving weight or density to convert them by. Or a line measures a preparation in a kind for which it has no yield, even if all its values are zeros. |
+| 10 | A line uses a preparation that isn't an earlier one. |
+| 11 | No line uses some preparation. This is found just after the product's last line. |
+| 12 | There are over 32 preparations, or over 255 lines in all. This is found at the count that goes over. |

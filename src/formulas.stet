@@ -21,6 +21,14 @@ pub fn yield_for(yields: [Quantity], used: Quantity) -> Quantity? {
   yields.first_where(made => made.unit.dimension == used.unit.dimension)
 }
 
+pub fn Formula.has_use_for(self, number: Int) -> Bool {
+  has_use(@product, number) or @preparations.any(each => has_use(each.lines, number))
+}
+
+fn has_use(lines: [Line], number: Int) -> Bool {
+  lines.any(line => line is :preparation(used_number, _) and used_number == number)
+}
+
 // Each ingredient's line appears once, however often its preparation is used.
 pub fn Formula.flatten(self) -> Recipe {
   staged = @staged_lines()

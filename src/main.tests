@@ -40,9 +40,13 @@ fn id(value: u32) -> List<u8> { copy value.be_bytes()[..] }
 fn number(millionths: u64) -> List<u8> { copy millionths.be_bytes()[..] }
 
 // The units' codes.
+const mcg: u8 = 1
 const mg: u8 = 2
 const g: u8 = 3
+const kg: u8 = 4
+const lb: u8 = 6
 const ml: u8 = 7
+const liter: u8 = 8
 const serving: u8 = 9
 const kcal: u8 = 10
 
@@ -80,6 +84,29 @@ fn total(lines: [List<u8>], wanted: [List<u8>], basis: [u8] = whole_recipe) -> L
 
 fn totals(results: [List<u8>], blamed: [List<u8>] = []) -> List<u8> {
   frame(0x82, [counted(results), counted(blamed)])
+}
+
+fn ingredient(id: u32, whole: u64, unit: u8) -> List<u8> { concat([[0], line(id, whole, unit)]) }
+
+fn prepared(number: u8, whole: u64, unit: u8) -> List<u8> {
+  concat([[1, number], quantity(whole, unit)])
+}
+
+fn preparation(lines: [List<u8>], yields: [List<u8>]) -> List<u8> {
+  counted(lines) + counted(yields)
+}
+
+fn formula(
+  preparations: [List<u8>],
+  product: [List<u8>],
+  wanted: [List<u8>] = [want("energy", kcal)],
+  basis: [u8] = whole_recipe,
+) -> List<u8> {
+  frame(4, [counted(preparations), counted(product), counted(wanted), copy basis])
+}
+
+fn formula_totals(results: [List<u8>], blamed: [List<u8>] = []) -> List<u8> {
+  frame(0x84, [counted(results), counted(blamed)])
 }
 
 fn error(code: u8) -> List<u8> { frame(0xff, [[code, 0]]) }
@@ -311,6 +338,45 @@ test "a recipe with several mistakes gets the error for the first, and its ids c
   })
 }
 
+// The ids in the example file.
+const flour: u32 = 1
+const milk: u32 = 2
+const sugar: u32 = 3
+const egg: u32 = 4
+const syrup: u32 = 5
+
+fn energy(millionths: u64) -> List<u8> { name("energy") + measured(millionths, kcal, whole_recipe) }
+
+fn batter() -> List<List<u8>> {
+  [ingredient(flour, 500, g), ingredient(milk, 300, ml), ingredient(egg, 2, serving)]
+}
+
+test "a formula adds its share of a preparation's batch" with scenarios {
+  with_file(example_file, () => {
+    request = formula(
+      [preparation(batter(), [quantity(850, g)])],
+      [prepared(0, 200, g), ingredient(sugar, 10, g)],
+      [want("energy", kcal), want("protein", g)],
+    )
+    expect send("a", request) == formula_totals([
+      energy(545_994_118),
+      name("protein") + measured(17_411_765, g, whole_recipe),
+    ])
+  })
+}
+
+test "a formula's bytes get the same reply whole or one at a time" with scenarios {
+  with_file(example_file, () => {
+    request = hex("f1 04 00000030  01")
+      + hex("01  00 00000001 0000000005f5e100 03  01 000000000bebc200 03")
+      + hex("01  01 00 0000000002faf080 03")
+      + hex("01  06 656e65726779 0a  00")
+    reply = hex("f1 84 00000014  01  06 656e65726779  02 00000000056c8cc0 0a 00  00")
+    expect send("a", request) == reply
+    expect request.flat_map(byte => send("a", [byte])) == reply
+  })
+}
+
 test "a bad request is rejected, and the connection carries on" with scenarios {
   with_server(() => {
     expect send("a", frame(9, [id(1)])) == error(1)
@@ -372,6 +438,12 @@ fn mixed_requests() -> List<List<u8>> {
     frame(1, []),
     search("milk", skip: 0),
     total([line(1, 2, serving), line(4, 1, serving)], [want("sodium", mg), want("fiber", g)]),
+    formula(
+      [preparation([ingredient(4, 1, serving)], [quantity(500, ml)])],
+      [prepared(0, 200, ml), ingredient(1, 10, g)],
+      [want("sodium", mg), want("fiber", g)],
+    ),
+    formula([], [prepared(0, 1, g)]),
     lookup(2),
   ]
 }

@@ -57,9 +57,12 @@ pub fn matches(page: Page) -> Frame {
   Frame { kind: 0x83, body }
 }
 
+pub const recipe_kind: u8 = 0x82
+pub const formula_kind: u8 = 0x84
+
 // There's one result for each nutrient that the request wants.
-pub fn recipe_totals(query: Query, items: [Item], results: [Total]) -> Frame {
-  claim is_totals_reply(result, query, items, results)
+pub fn recipe_totals(kind: u8, query: Query, items: [Item], results: [Total]) -> Frame {
+  claim is_totals_reply(result, kind, query, items, results)
 
   var body: List<u8> = [u8(results.size)]
   for at, total in results {
@@ -71,7 +74,7 @@ pub fn recipe_totals(query: Query, items: [Item], results: [Total]) -> Frame {
 
   blamed = blamed_names(items, results)
   put_names(edit body, blamed)
-  Frame { kind: 0x82, body }
+  Frame { kind, body }
 }
 
 // An ingredient's name is sent once, however many totals it holds up.
@@ -237,8 +240,14 @@ spec fn named_facts_bytes(nutrients: [Name], facts: [Fact], count: Int) -> List<
   })
 }
 
-pub spec fn is_totals_reply(reply: Frame, query: Query, items: [Item], results: [Total]) -> Bool {
-  reply.kind == 0x82 and any names: Map<IngredientId, Name> {
+pub spec fn is_totals_reply(
+  reply: Frame,
+  kind: u8,
+  query: Query,
+  items: [Item],
+  results: [Total],
+) -> Bool {
+  reply.kind == kind and any names: Map<IngredientId, Name> {
     are_the_blamed(names, items, results)
       and reply.body
         == big_endian_bytes(results.size, 1)

@@ -1,6 +1,9 @@
 // Decodes a request's frame. PROTOCOL.md has the layouts.
+part formula_requests
+
 import cursor
 import ./catalog { IngredientId, Name }
+import ./formulas { Formula, Preparation }
 import ./frames { Frame }
 import ./layouts { basis_bytes, quantity_bytes, text_bytes }
 import ./recipes { Line }
@@ -11,6 +14,7 @@ pub type Request =
   | lookup(IngredientId)
   | total(lines: List<Line>, query: Query)
   | search(skip: u32, text: Text)
+  | formula_total(formula: Formula, query: Query)
 
 // The totals that a client wants, whatever food they're of.
 pub data Query { wanted: List<Wanted>, basis: Basis }
@@ -26,7 +30,10 @@ pub table Rejection   | code: u8 {
   bad_unit            | 6
   bad_number          | 7
   empty               | 8
-  unconvertible_basis | 9
+  unconvertible       | 9
+  no_such_preparation | 10
+  unused_preparation  | 11
+  too_many            | 12
 }
 
 pub fn decode(frame: Frame) -> Request {
@@ -47,6 +54,7 @@ fn read_request(kind: u8, edit input: cursor.Cursor) -> Request {
     1 => :lookup(input.be32())
     2 => :total(read_lines(edit input), read_query(edit input))
     3 => :search(input.be32(), read_text(edit input))
+    4 => :formula_total(read_formula(edit input), read_query(edit input))
     else => fail Rejection.unknown_kind
   }
 }
@@ -156,7 +164,7 @@ fn read_basis(edit input: cursor.Cursor) -> Basis {
       made = read_quantity(edit input)
 
       // The finished food has no serving weight or density to convert by.
-      if size.unit.dimension != made.unit.dimension { fail Rejection.unconvertible_basis }
+      if size.unit.dimension != made.unit.dimension { fail Rejection.unconvertible }
       :portion(Portion { size, made })
     }
     else => fail Rejection.malformed
@@ -212,6 +220,7 @@ pub spec fn spells(frame: Frame, request: Request) -> Bool {
     :search(skip, text) => frame.kind == 3
       and text.size <= 255
       and frame.body == big_endian_bytes(skip, 4) + text_bytes(text)
+    :formula_total(_, _) => frame.kind == 4
   }
 }
 

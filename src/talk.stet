@@ -96,19 +96,24 @@ fn answer(known: Catalog, frame: Frame) -> Frame uses tasks {
       found = known.ingredients.get(id) else return replies.rejected(:no_such_ingredient, [id])
       replies.ingredient(id, found, known.nutrients)
     }
-    :total(lines, query) => answer_recipe(known, Recipe(lines), query)
+    :total(lines, query) => answer_recipe(replies.recipe_kind, known, Recipe(lines), query)
     :search(skip, text) => replies.matches(search.find(known, text, skip))
+    :formula_total(formula, query) => {
+      // Flattening can take as long as one nutrient's total.
+      if not wait_for_turn() { fail listener.EndReason.draining }
+      answer_recipe(replies.formula_kind, known, formula.flatten(), query)
+    }
   }
 }
 
-fn answer_recipe(known: Catalog, recipe: Recipe, query: Query) -> Frame uses tasks {
-  claim if succeeds { answers_recipe(result, known, recipe, query) }
+fn answer_recipe(kind: u8, known: Catalog, recipe: Recipe, query: Query) -> Frame uses tasks {
+  claim if succeeds { answers_recipe(result, kind, known, recipe, query) }
 
   items = recipes.resolve(known, recipe.lines) catch missing {
     return replies.rejected(:no_such_ingredient, missing.ids)
   }
 
-  replies.recipe_totals(query, items, total_nutrients(known, items, recipe.batches, query))
+  replies.recipe_totals(kind, query, items, total_nutrients(known, items, recipe.batches, query))
 }
 
 fn total_nutrients(known: Catalog, items: [Item], batches: Nat, query: Query) -> List<Total>
@@ -116,7 +121,7 @@ fn total_nutrients(known: Catalog, items: [Item], batches: Nat, query: Query) ->
   claim if succeeds { are_totals_of(result, known, items, batches, query) }
 
   query.wanted.map(wanted => {
-    // The hardest request takes a tenth of a second, and there may be thousands in hand.
+    // The hardest request takes about a second, and there may be thousands in hand.
     if not wait_for_turn() { fail listener.EndReason.draining }
     recipes.total(known, items, batches, wanted.nutrient, wanted.unit, query.basis)
   })
@@ -145,11 +150,17 @@ spec fn answers_lookup(reply: Frame, known: Catalog, id: IngredientId) -> Bool {
 
 spec fn answers_lines(reply: Frame, known: Catalog, lines: [Line], query: Query) -> Bool {
   any recipe: Recipe {
-    recipes.is_unscaled(recipe, lines) and answers_recipe(reply, known, recipe, query)
+    recipes.is_unscaled(recipe, lines) and answers_recipe(reply, 0x82, known, recipe, query)
   }
 }
 
-spec fn answers_recipe(reply: Frame, known: Catalog, recipe: Recipe, query: Query) -> Bool {
+spec fn answers_recipe(
+  reply: Frame,
+  kind: u8,
+  known: Catalog,
+  recipe: Recipe,
+  query: Query,
+) -> Bool {
   if recipe.lines.any(line => not known.ingredients.has(line.id)) {
     return any ids: List<IngredientId> {
       recipes.are_the_missing(ids, recipe.lines, known)
@@ -160,7 +171,7 @@ spec fn answers_recipe(reply: Frame, known: Catalog, recipe: Recipe, query: Quer
   any items: List<Item> {
     recipes.are_resolved(items, recipe.lines, known) and any results: List<Total> {
       are_totals_of(results, known, items, recipe.batches, query)
-        and replies.is_totals_reply(reply, query, items, results)
+        and replies.is_totals_reply(reply, kind, query, items, results)
     }
   }
 }

@@ -6,11 +6,13 @@ const pantry = """
   1,Oil,100 ml,14,0.92,92
   """
 
-// A request of each kind. The total is for 15 ml of oil, per 1 of 4 servings.
+// A request of each kind. The total is for 15 ml of oil, per 1 of 4 servings. The formula is for 1
+// serving of a preparation that makes 4 from that oil.
 table Sample | kind: u8 | body: Str {
   lookup     | 1        | "00000001"
   total      | 2        | "01 00000001 0000000000e4e1c0 07 01 03666174 03 01 00000000000f4240 09 00000000003d0900 09"
   search     | 3        | "00000000 036f696c"
+  formula    | 4        | "01 01 00 00000001 0000000000e4e1c0 07 01 00000000003d0900 09 01 01 00 00000000000f4240 09 01 03666174 03 00"
 }
 
 test "a request with any one byte changed gets a reply of its kind, or an error" {
