@@ -377,6 +377,162 @@ test "a formula's bytes get the same reply whole or one at a time" with scenario
   })
 }
 
+// A custard goes into a pastry and into the tart. `extra` lines end the custard and the tart.
+fn tart(wanted: [List<u8>], in_custard: [List<u8>] = [], in_tart: [List<u8>] = []) -> List<u8> {
+  custard = [ingredient(milk, 1, liter), ingredient(egg, 4, serving), ingredient(sugar, 150, g)]
+  formula(
+    [
+      preparation(custard[..] + in_custard, [quantity(1200, g), number(1_125_000) + [liter]]),
+      preparation([ingredient(flour, 300, g), prepared(0, 400, g)], [quantity(8, serving)]),
+    ],
+    [prepared(1, 12, serving), prepared(0, 225, ml)][..] + in_tart,
+    wanted,
+    per_slice(),
+  )
+}
+
+fn per_slice() -> List<u8> { portion(quantity(1, serving), of: quantity(12, serving)) }
+
+test "a formula's totals are those of one flat recipe of the scaled ingredients" with scenarios {
+  with_file(example_file, () => {
+    wanted = [want("energy", kcal), want("protein", g), want("fiber", g)]
+    results = [
+      name("energy") + measured(224_495_833, kcal, per_slice()),
+      name("protein") + measured(7_257_500, g, per_slice()),
+      name("fiber") + measured(1_012_500, g, per_slice()),
+    ]
+    expect send("a", tart(wanted)) == formula_totals(results)
+
+    flat = [
+      line(flour, 450, g),
+      id(milk) + number(700_000) + [liter],
+      id(egg) + number(2_800_000) + [serving],
+      line(sugar, 105, g),
+    ]
+    expect send("a", total(flat, wanted, per_slice())) == totals(results)
+  })
+}
+
+test "a formula's refusal lists the ingredient's line once, at any depth" with scenarios {
+  with_file(example_file, () => {
+    wanted = [want("protein", g), want("energy", kcal), want("fiber", g)]
+    extra = [ingredient(syrup, 20, g)]
+    (request, at) = each((tart(wanted, in_custard: extra), 3), (tart(wanted, in_tart: extra), 7))
+    expect send("a", request) == formula_totals(
+      [
+        name("protein") + measured(7_257_500, g, per_slice()),
+        name("energy") + hex("03 01  0{at} 00000005 02"),
+        name("fiber") + hex("03 01  0{at} 00000005 01"),
+      ],
+      [id(syrup) + name("Vanilla syrup")],
+    )
+  })
+}
+
+test "only a formula's final total is rounded, or can be too large" with scenarios {
+  with_file(example_file, () => {
+    thirds = [ingredient(flour, 1, g), prepared(0, 1, g)].map(
+      only => preparation([only], [quantity(3, g)])
+    )
+    expect send("a", formula(thirds, [prepared(1, 9, kg)], [want("protein", g)]))
+      == formula_totals([name("protein") + measured(103_000_000, g, whole_recipe)])
+
+    silo = preparation([ingredient(flour, 1_000_000, kg)], [quantity(1_000_000, kg)])
+    expect send("a", formula([silo], [prepared(0, 100, g)]))
+      == formula_totals([energy(364_000_000)])
+    expect send("a", formula([silo], [prepared(0, 1_000_000, kg)]))
+      == formula_totals([name("energy") + hex("04")])
+  })
+}
+
+test "a preparation keeps a verified zero and a gap, and doesn't make a trace into a zero"
+    with scenarios {
+  with_file(example_file, () => {
+    cubes = preparation([ingredient(sugar, 100, ml)], [quantity(4, serving)])
+    wanted = [want("sodium", mg), want("energy", kcal)]
+    expect send("a", formula([cubes], [prepared(0, 1, serving)], wanted)) == formula_totals(
+      [name("sodium") + zero(mg, whole_recipe), name("energy") + hex("03 01  00 00000003 04")],
+      [id(sugar) + name("White sugar")],
+    )
+
+    trace = preparation([ingredient(flour, 1, mcg)], [quantity(1000, kg)])
+    expect send("a", formula([trace], [prepared(0, 1, g)], [want("protein", g)]))
+      == formula_totals([name("protein") + measured(0, g, whole_recipe)])
+  })
+}
+
+test "a bad formula is rejected, and the connection carries on" with scenarios {
+  with_file(example_file, () => {
+    yields = [quantity(850, g)]
+    good = preparation(batter(), yields)
+    no_flour = preparation([ingredient(9, 500, g)][..] + batter()[1..], yields)
+    sweet = ingredient(sugar, 10, g)
+    product = [prepared(0, 200, g), sweet]
+    for (request, reply) in [
+      (formula([good], [prepared(0, 200, ml), sweet]), error(9)),
+      (formula([good], [prepared(1, 200, g), sweet]), error(10)),
+      (formula([preparation(batter() + [prepared(0, 50, g)], yields)], product), error(10)),
+      (formula([good], [sweet]), error(11)),
+      (formula([preparation(batter(), [quantity(850, g), quantity(2, lb)])], product), error(2)),
+      (formula([no_flour], product), frame(0xff, [hex("05 01"), id(9)])),
+      (formula([no_flour], [sweet]), error(11)),
+      (formula([preparation(batter(), [])], product), error(2)),
+      (formula([preparation([], yields)], product), error(8)),
+      (formula([good], []), error(8)),
+      (formula([], [concat([[2], line(sugar, 10, g)])]), error(2)),
+    ] {
+      expect send("a", request) == reply
+      expect send("a", formula([good], product)) == formula_totals([energy(545_994_118)])
+    }
+  })
+}
+
+test "a yield is needed even for a preparation whose values are all zeros" with scenarios {
+  with_file(example_file, () => {
+    icing = preparation([ingredient(sugar, 100, g)], [quantity(100, g)])
+    expect send("a", formula([icing], [prepared(0, 1, serving)], [want("sodium", mg)])) == error(9)
+  })
+}
+
+test "a formula with several mistakes gets the error for the first, and its ids come last"
+    with scenarios {
+  with_file(example_file, () => {
+    lines = [ingredient(9, 1, g), ingredient(8, 1, g)]
+    yields = [quantity(1, g)]
+    first = preparation(lines, yields)
+    expect send("a", frame(4, [[33]])) == error(12)
+    expect send("a", formula([preparation(lines, List.filled(4, quantity(0, g)))], [])) == error(2)
+    expect send("a", formula([first], [prepared(1, 0, g)])) == error(10)
+    expect send("a", formula([first], [prepared(0, 0, ml)])) == error(7)
+    expect send("a", formula([first], [prepared(0, 1, ml), prepared(1, 1, g)])) == error(9)
+    expect send("a", formula([first], [ingredient(flour, 0, g)])) == error(7)
+    expect send("a", formula([first], lines, wanted: [])) == error(11)
+    expect send("a", formula([first], [prepared(0, 1, g)], wanted: [])) == error(8)
+    expect send("a", formula([first], [ingredient(7, 1, g), prepared(0, 1, g), lines[0]]))
+      == frame(0xff, [hex("05 03"), id(9), id(8), id(7)])
+  })
+}
+
+test "a formula may have 32 preparations and 255 lines, however they're reused" with scenarios {
+  with_file(example_file, () => {
+    chain = [preparation([ingredient(flour, 100, g)], [quantity(100, g)])][..]
+      + List.filled_by(31, before => {
+        preparation(List.filled(7, prepared(u8(before), 10, g)), [quantity(70, g)])
+      })
+
+    top = prepared(31, 100, g)
+    expect send("a", formula(chain, [top])) == formula_totals([energy(364_000_000)])
+    expect send("a", formula(chain, List.filled(37, top)))
+      == formula_totals([energy(13_468_000_000)])
+    expect send("a", formula(chain, List.filled(38, top))) == error(12)
+    expect send("a", formula(chain + [chain[0]], [top, prepared(32, 1, g)])) == error(12)
+
+    // The count is enough, with none of its lines.
+    expect send("a", frame(4, [counted(chain), [38]])) == error(12)
+    expect send("a", frame(4, [counted(chain), [37]])) == error(2)
+  })
+}
+
 test "a bad request is rejected, and the connection carries on" with scenarios {
   with_server(() => {
     expect send("a", frame(9, [id(1)])) == error(1)
