@@ -1,5 +1,5 @@
 # Label Formula Lookup Wire
-A TCP server that looks up ingredients and totals a recipe's nutrients, in binary records. Every value has its unit and its basis. A total that would count an unknown as zero, or that needs a missing serving weight or density, is refused, and the ingredients responsible are named. A verified zero needs neither figure. PROTOCOL.md has the records, the errors and the rounding.
+A TCP server that looks up ingredients and totals the nutrients of a recipe, or of a formula that's made from preparations, in binary records. Every value has its unit and its basis. A total that would count an unknown as zero, or that needs a missing serving weight or density, is refused, and the ingredients responsible are named. A verified zero needs neither figure. PROTOCOL.md has the records, the errors and the rounding.
 
 ## Running it
     stet build
@@ -14,6 +14,11 @@ There's no sign-in or encryption, so anyone who can reach that address can read 
     energy: 181.75 kcal per 1 serving
     fiber: refused
       Vanilla syrup: no value
+
+A formula lists each preparation with its yields, and then the product. `P0` is the first preparation, so this is 200 g of a batter that makes 850 g, with 10 g of sugar:
+
+    $ examples/client.py 127.0.0.1:9000 formula 1:500:g 2:300:ml 4:2:serving yields 850:g then P0:200:g 3:10:g for energy:kcal
+    energy: 545.994118 kcal per recipe
 
 ## The facts file
 It's CSV in UTF-8, with a row for each ingredient, as in examples/facts.csv. It's read once, at the start. A mistake in it stops the server, which says on what line.

@@ -4,9 +4,14 @@
     client.py HOST:PORT search TEXT
     client.py HOST:PORT lookup ID
     client.py HOST:PORT total ID:AMOUNT:UNIT... for NUTRIENT:UNIT... [per AMOUNT:UNIT of AMOUNT:UNIT]
+    client.py HOST:PORT formula [LINE... yields AMOUNT:UNIT... then]... LINE... for NUTRIENT:UNIT... [per ...]
+
+A formula lists its preparations and then the product. A LINE is ID:AMOUNT:UNIT, or has P0, P1 and
+so on in place of an id, to use an earlier preparation.
 
 In the code, a number is in millionths, and a quantity is a pair of a number and a unit.
 """
+import collections
 import io
 import socket
 import sys
@@ -14,6 +19,9 @@ from decimal import Decimal
 
 UNITS = [None, "mcg", "mg", "g", "kg", "oz", "lb", "ml", "l", "serving", "kcal", "kJ", "IU"]
 GAPS = {1: "no value", 2: "no serving weight", 4: "no density", 8: "its unit doesn't convert"}
+
+# In a formula's line, this takes the place of an id.
+Prepared = collections.namedtuple("Prepared", "number")
 
 
 class Rejected(Exception):
@@ -26,6 +34,24 @@ def pack_text(text):
 
 def pack_quantity(number, unit):
     return number.to_bytes(8, "big") + bytes([UNITS.index(unit)])
+
+
+def pack_many(pack_one, entries):
+    return bytes([len(entries)]) + b"".join(pack_one(*entry) for entry in entries)
+
+
+def pack_line(id, used):
+    return id.to_bytes(4, "big") + pack_quantity(*used)
+
+
+def pack_formula_line(source, used):
+    if isinstance(source, Prepared):
+        return bytes([1, source.number]) + pack_quantity(*used)
+    return b"\0" + pack_line(source, used)
+
+
+def pack_preparation(lines, yields):
+    return pack_many(pack_formula_line, lines) + pack_many(pack_quantity, yields)
 
 
 def frame(kind, body):
@@ -97,12 +123,17 @@ class Client:
 
     def total(self, lines, wanted, basis=None):
         """Returns each nutrient's result, and the names of the ingredients that are blamed."""
-        body = bytes([len(lines)])
-        body += b"".join(id.to_bytes(4, "big") + pack_quantity(*used) for id, used in lines)
-        body += bytes([len(wanted)])
-        body += b"".join(pack_text(name) + bytes([UNITS.index(unit)]) for name, unit in wanted)
+        return self.ask_for_totals(2, pack_many(pack_line, lines), wanted, basis)
+
+    def formula(self, preparations, product, wanted, basis=None):
+        """Returns what `total` does. A preparation is a pair of its lines and its yields."""
+        body = pack_many(pack_preparation, preparations) + pack_many(pack_formula_line, product)
+        return self.ask_for_totals(4, body, wanted, basis)
+
+    def ask_for_totals(self, kind, body, wanted, basis):
+        body += pack_many(lambda name, unit: pack_text(name) + bytes([UNITS.index(unit)]), wanted)
         body += b"\1" + pack_quantity(*basis[0]) + pack_quantity(*basis[1]) if basis else b"\0"
-        reply = self.call(2, body)
+        reply = self.call(kind, body)
         results = reply.many(lambda: (reply.name(), reply.value(reply.basis)))
         return results, dict(reply.many(reply.named_id))
 
@@ -113,6 +144,25 @@ def parse_quantity(text):
     if millionths != int(millionths):
         sys.exit(f"{amount} has more than six decimal places")
     return int(millionths), unit
+
+
+def parse_formula_line(word):
+    source, used = word.split(":", 1)
+    return Prepared(int(source[1:])) if source.startswith("P") else int(source), parse_quantity(used)
+
+
+def parse_formula(words):
+    preparations = []
+    while "then" in words:
+        end = words.index("then")
+        if "yields" not in words[:end]:
+            sys.exit(__doc__)
+        at = words.index("yields")
+        preparations.append(([*map(parse_formula_line, words[:at])], [*map(parse_quantity, words[at + 1:end])]))
+        words = words[end + 1:]
+    if "yields" in words:
+        sys.exit(__doc__)
+    return preparations, [*map(parse_formula_line, words)]
 
 
 def show_quantity(number, unit):
@@ -126,7 +176,7 @@ def show_value(value, basis_of=lambda basis: show_quantity(*basis)):
     return f"{show_quantity(*value[1])} per {basis_of(value[2])}{note}"
 
 
-def print_totals(client, words):
+def print_totals(client, command, words):
     basis = None
     if words[-4:-3] == ["per"]:
         words, basis = words[:-4], (parse_quantity(words[-3]), parse_quantity(words[-1]))
@@ -134,8 +184,12 @@ def print_totals(client, words):
     if "for" not in words:
         sys.exit(__doc__)
     at = words.index("for")
-    lines = [(int(id), parse_quantity(used)) for id, used in (word.split(":", 1) for word in words[:at])]
-    results, names = client.total(lines, [word.rsplit(":", 1) for word in words[at + 1:]], basis)
+    wanted = [word.rsplit(":", 1) for word in words[at + 1:]]
+    if command == "formula":
+        results, names = client.formula(*parse_formula(words[:at]), wanted, basis)
+    else:
+        lines = [(int(id), parse_quantity(used)) for id, used in (word.split(":", 1) for word in words[:at])]
+        results, names = client.total(lines, wanted, basis)
     for nutrient, result in results:
         if result[0] != "refused":
             print(f"{nutrient}:", show_value(result, lambda b: show_quantity(*b[0]) if b else "recipe"))
@@ -157,11 +211,11 @@ def main(address, command, *words):
         for label, fact in [("serving weight", serving), ("density", density), *facts]:
             print(f"  {label}: {show_value(fact)}")
     else:
-        print_totals(client, list(words))
+        print_totals(client, command, list(words))
 
 
 if __name__ == "__main__":
-    if len(sys.argv) < 4 or sys.argv[2] not in ("search", "lookup", "total"):
+    if len(sys.argv) < 4 or sys.argv[2] not in ("search", "lookup", "total", "formula"):
         sys.exit(__doc__)
     try:
         main(*sys.argv[1:])

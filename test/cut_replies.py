@@ -32,6 +32,7 @@ with serving(["fat (g)", "salt (g)"], [[1, "Peanut butter", "100 g", "", "", "50
         lambda server: server.lookup(1),
         lambda server: server.total([(1, (10**6, "g"))], [("fat", "g")]),
         lambda server: server.total([(1, (10**6, "g"))], [("fat", "g"), ("salt", "g")]),
+        lambda server: server.formula([], [(1, (10**6, "g"))], [("fat", "g"), ("salt", "g")]),
         lambda server: server.search("peanut"),
     ]:
         uncut = CutClient(None)

@@ -16,6 +16,10 @@ client() { python3 "$examples/client.py" "127.0.0.1:$PORT" "$@"; }
     per 1:serving of 8:serving
   client total 2:100:g 3:1:oz for fiber:g
   client total 1:100:ml 5:20:g for energy:kJ
+  client formula 2:1:l 4:4:serving 3:150:g 5:20:g yields 1200:g 1.125:l \
+    then 1:300:g P0:400:g yields 8:serving \
+    then P1:12:serving P0:225:ml for protein:g energy:kcal per 1:serving of 12:serving
+  client formula 1:100:g for energy:kcal
 } > output
 diff - output <<'END'
 2 Whole milk
@@ -35,6 +39,10 @@ fiber: 0 g per recipe (verified zero)
 energy: refused
   Wheat flour: no density
   Vanilla syrup: no serving weight
+protein: 7.2575 g per 1 serving
+energy: refused
+  Vanilla syrup: no serving weight
+energy: 364 kcal per recipe
 END
 
 sed 's/unknown/0/' "$examples/facts.csv" > bad.csv
