@@ -1,9 +1,10 @@
 #!/usr/bin/env python3
-"""Compares the built server with a plain model, on a random file and recipes sent in random pieces.
+"""Compares the built server with a plain model, on a random file and recipes and formulas sent in random pieces.
 
 The model has its own table of units, and works in Python's fractions.
 """
 import collections
+import itertools
 import math
 import random
 from fractions import Fraction
@@ -57,9 +58,29 @@ def contribution(ingredient, used, nutrient, unit):
     return gaps, None if gaps else size(value) * eaten / described
 
 
+def flatten(preparations, product):
+    """Returns each ingredient's line by its number, scaled exactly, as a labeler would do it by hand.
+
+    It goes forward and writes out each stage in full, where the server counts batches backward.
+    """
+    flat_stages, numbers = [], itertools.count()
+    for lines in [lines for lines, _ in preparations] + [product]:
+        flat = {}
+        for (source, used), number in zip(lines, numbers):
+            if not isinstance(source, client.Prepared):
+                flat[number] = source, used
+                continue
+            [made] = [made for made in preparations[source.number][1] if used[1] in family(made[1])]
+            for inner, (id, (amount, unit)) in flat_stages[source.number].items():
+                so_far = flat[inner][1][0] if inner in flat else 0
+                flat[inner] = id, (so_far + amount * size(used) / size(made), unit)
+        flat_stages.append(flat)
+    return dict(sorted(flat.items()))
+
+
 def expected_total(pantry, lines, nutrient, unit, basis):
-    parts = [contribution(pantry[id], used, nutrient, unit) for id, used in lines]
-    culprits = [(at, lines[at][0], gaps) for at, (gaps, _) in enumerate(parts) if gaps]
+    parts = [contribution(pantry[id], used, nutrient, unit) for id, used in lines.values()]
+    culprits = [(at, lines[at][0], gaps) for at, (gaps, _) in zip(lines, parts) if gaps]
     if culprits:
         return "refused", culprits
     exact = sum(amount for _, amount in parts) / family(unit)[unit]
@@ -87,6 +108,23 @@ def any_ingredient(id):
     serving, density = (any_quantity(MASS)[0] if rng.random() < 0.8 else None for _ in range(2))
     facts = {nutrient: any_fact(units) for nutrient, units in NUTRIENTS.items()}
     return Ingredient(f'Épice, "n° {id}"', serving, density, facts)
+
+
+def any_lines(ids, counts):
+    return [(id, any_quantity(rng.choice(FOODS))) for id in rng.choices(ids, k=rng.choice(counts))]
+
+
+def any_formula(ids):
+    count = rng.choice([0, 1, 1, 2, 2, 3, 5, 32])
+    stages = [any_lines(ids, [0, 0, 1, 2]) for _ in range(count + 1)]
+    yields = [[any_quantity(units) for units in rng.sample(FOODS, rng.randint(1, 3))] for _ in range(count)]
+    for number in range(count):
+        for _ in range(rng.randint(1, 4)):
+            lines = rng.choice([stages[number + 1], rng.choice(stages[number + 1:])])
+            used = any_quantity(family(rng.choice(yields[number])[1]))
+            lines.insert(rng.randint(0, len(lines)), (client.Prepared(number), used))
+    stages = [lines or any_lines(ids, [1]) for lines in stages]
+    return list(zip(stages, yields)), stages[-1]
 
 
 def row(id, ingredient):
@@ -121,9 +159,14 @@ with serving(headings, [row(*entry) for entry in pantry.items()]):
         assert server.lookup(id) == (name, *weights, list(facts.items())), id
 
     seen = collections.Counter()
-    for _ in range(5000):
-        ids = rng.choices(list(pantry), k=rng.choice([1, 2, 3, 5, 12]))
-        lines = [(id, any_quantity(rng.choice(FOODS))) for id in ids]
+    for kind in ["recipe"] * 5000 + ["formula"] * 2000:
+        if kind == "recipe":
+            ask, food = server.total, [any_lines(list(pantry), [1, 2, 3, 5, 12])]
+            lines = dict(enumerate(*food))
+        else:
+            # With few ingredients, even a long formula often has no gaps.
+            ask, food = server.formula, any_formula(rng.sample(list(pantry), rng.randint(1, 4)))
+            lines = flatten(*food)
         wanted = [(nutrient, rng.choice(list(units))) for nutrient, units in NUTRIENTS.items()]
         wanted.append((rng.choice([*NUTRIENTS, "absent"]), rng.choice([*MASS, *ENERGY, *ACTIVITY])))
         units = rng.choice(FOODS)
@@ -132,8 +175,9 @@ with serving(headings, [row(*entry) for entry in pantry.items()]):
         results = [(name, expected_total(pantry, lines, name, unit, basis)) for name, unit in wanted]
         refusals = [result[1] for _, result in results if result[0] == "refused"]
         names = {id: pantry[id].name for culprits in refusals for _, id, _ in culprits}
-        assert server.total(lines, wanted, basis) == (results, names), (lines, wanted, basis)
-        seen.update(result[0] for _, result in results)
+        assert ask(*food, wanted, basis) == (results, names), (food, wanted, basis)
+        seen.update((kind, result[0]) for _, result in results)
 
     print(seen)
-    assert all(seen[status] > 100 for status in ["zero", "measured", "refused", "too large"])
+    statuses = ["zero", "measured", "refused", "too large"]
+    assert all(seen[kind, status] > 100 for kind in ["recipe", "formula"] for status in statuses)
