@@ -1,6 +1,7 @@
 // Turns a formula that's made from preparations into one flat recipe.
-import big { Integer, Nat }
+import big { Nat }
 import ./conversion
+import ./fraction
 import ./recipes { Recipe, ScaledLine }
 import ./totals { one_batch }
 import ./units { Quantity }
@@ -73,4 +74,4 @@ fn count_batches(staged: [StagedLine], preparations: [Preparation]) -> List<Nat>
   batches
 }
 
-fn size_of(quantity: Quantity) -> Nat { Integer.from_i128(conversion.size(quantity)).magnitude }
+fn size_of(quantity: Quantity) -> Nat { fraction.count_of(conversion.size(quantity)) }

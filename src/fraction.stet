@@ -42,6 +42,13 @@ pub fn Fraction.times(self, other: Fraction) -> Fraction {
   Fraction { top: @top.mul(other.top), bottom: @bottom.mul(other.bottom) }
 }
 
+pub fn count_of(number: i128) -> Nat {
+  require number >= 0
+  claim result.value() == number
+
+  Integer.from_i128(number).magnitude
+}
+
 pub fn Fraction.times_count(take self, count: Nat) -> Fraction {
   claim result.numerator() == @numerator() * count.value()
   claim result.denominator() == @denominator()

@@ -121,7 +121,7 @@ fn total_nutrients(known: Catalog, items: [Item], batches: Nat, query: Query) ->
   claim if succeeds { are_totals_of(result, known, items, batches, query) }
 
   query.wanted.map(wanted => {
-    // The hardest request takes about a second, and there may be thousands in hand.
+    // The hardest request takes half a second, and there may be thousands in hand.
     if not wait_for_turn() { fail listener.EndReason.draining }
     recipes.total(known, items, batches, wanted.nutrient, wanted.unit, query.basis)
   })

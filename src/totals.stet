@@ -128,7 +128,7 @@ fn Part.contribution(self) -> Fraction? {
   }
 
   times = try conversion.ratio(@used, value.basis, @weights)
-  times.times(Fraction(i128(amount) * value.unit.size, 1)).times_count(@batches)
+  times.times_count(fraction.count_of(i128(amount) * value.unit.size)).times_count(@batches)
 }
 
 // ## The rules that the claims state
