@@ -30,8 +30,18 @@ def row(id):
     return [id, name(id), f"{large} l", large, large, *["1"] * len(NUTRIENTS)]
 
 
+def chain(ingredients, uses):
+    """Returns 32 preparations and a product. In each stage, `uses` lines share one batch of the one before."""
+    stages = [ingredients[stage::33] for stage in range(33)]
+    yields = [(MOST - number, "kg") for number in range(32)]
+    for number, (made, unit) in enumerate(yields):
+        amounts = [made // uses - at for at in range(1, uses)]
+        stages[number + 1] += [(client.Prepared(number), (amount, unit)) for amount in [*amounts, made - sum(amounts)]]
+    return [(lines, [made, (MOST, "l"), (MOST, "serving")]) for lines, made in zip(stages, yields)], stages[32]
+
+
 class CrowdClient(client.Client):
-    COUNT = 300
+    COUNT = 400
     all_sent = threading.Barrier(COUNT + 1, timeout=60)
 
     def send(self, request):
@@ -62,6 +72,21 @@ with serving([f"{nutrient} (g)" for nutrient in NUTRIENTS], map(row, range(255))
     except client.Rejected as error:
         assert error.args == (5, list(range(1000, 1255)))
 
+    # Each use lengthens the counts of batches, and each ingredient the sum, so a mix is hardest.
+    for uses in [1, 2, 3, 7]:
+        count = 255 - 32 * uses
+        results = [(nutrient, ("measured", (count * 1000, "g"), None)) for nutrient, _ in wanted]
+        start = time.monotonic()
+        assert timed(f"formula with {uses} uses", server.formula, *chain(lines[:count], uses), wanted) == (results, {})
+        assert time.monotonic() - start < 5
+
+    preparations, product = chain(lines[:223], 1)
+    sent = [source for stage, _ in [*preparations, (product, [])] for source, _ in stage]
+    culprits = [(at, id, 8) for at, id in enumerate(sent) if not isinstance(id, client.Prepared)]
+    results, names = timed("longest refusal of a formula", server.formula, preparations, product, [(n, "IU") for n, _ in wanted])
+    assert results == [(n, ("refused", culprits)) for n, _ in wanted]
+    assert names == {id: name(id) for id in range(223)}
+
     with concurrent.futures.ThreadPoolExecutor(8) as pool:
         hard = [pool.submit(client.Client(*ADDRESS).total, lines, wanted) for _ in range(8)]
         time.sleep(0.1)
@@ -70,7 +95,8 @@ with serving([f"{nutrient} (g)" for nutrient in NUTRIENTS], map(row, range(255))
 
     with concurrent.futures.ThreadPoolExecutor(CrowdClient.COUNT) as pool:
         crowd = [CrowdClient(*ADDRESS) for _ in range(CrowdClient.COUNT)]
-        hard = [pool.submit(each.total, lines, wanted) for each in crowd]
+        hard = [pool.submit(each.total, lines, wanted) for each in crowd[:300]]
+        formulas = [pool.submit(each.formula, *chain(lines[:191], 2), wanted) for each in crowd[300:]]
         CrowdClient.all_sent.wait()
         process.terminate()
 
@@ -79,3 +105,5 @@ with serving([f"{nutrient} (g)" for nutrient in NUTRIENTS], map(row, range(255))
 
         # A client gets its whole answer, or its connection is closed.
         assert all(isinstance(future.exception(), EOFError) or future.result() == sums for future in hard)
+        sums = [(nutrient, ("measured", (191_000, "g"), None)) for nutrient, _ in wanted], {}
+        assert all(isinstance(future.exception(), EOFError) or future.result() == sums for future in formulas)
