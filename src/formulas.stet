@@ -25,6 +25,8 @@ pub fn yield_for(yields: [Quantity], used: Quantity) -> Quantity? {
 }
 
 pub fn Formula.has_use_for(self, number: Int) -> Bool {
+  claim result == is_used(number, self)
+
   has_use(@product, number) or @preparations.any(each => has_use(each.lines, number))
 }
 

@@ -220,7 +220,10 @@ pub spec fn spells(frame: Frame, request: Request) -> Bool {
     :search(skip, text) => frame.kind == 3
       and text.size <= 255
       and frame.body == big_endian_bytes(skip, 4) + text_bytes(text)
-    :formula_total(_, _) => frame.kind == 4
+    :formula_total(formula, query) => frame.kind == 4
+      and formulas.is_valid(formula)
+      and 1 <= query.wanted.size <= 255
+      and frame.body == formula_bytes(formula) + query_bytes(query)
   }
 }
 

@@ -4,6 +4,7 @@ import net
 import tasks
 import server/listener
 import ./catalog { Catalog, IngredientId }
+import ./formulas { Formula }
 import ./frames { Frame }
 import ./recipes { Item, Line, Recipe }
 import ./replies
@@ -45,9 +46,16 @@ pub fn handle_connection(edit connection: listener.Connection, known: Catalog) {
 
   claim never uses network except [frames.read, listener.Connection.send]
 
-  // However many requests are in hand, a shutdown waits for at most one nutrient's total of each.
+  // However many requests are in hand, a shutdown waits for at most one nutrient's total of each,
+  // or for the flattening of its formula.
   claim before totals.total(_, _, _, _) {
-    last wait_for_turn returned true and totals.total.calls.size < wait_for_turn.calls.size
+    last wait_for_turn returned true
+      and totals.total.calls.size + Formula.flatten.calls.size < wait_for_turn.calls.size
+  }
+
+  claim before Formula.flatten(_) {
+    last wait_for_turn returned true
+      and totals.total.calls.size + Formula.flatten.calls.size < wait_for_turn.calls.size
   }
 
   // No byte is lost between requests.
@@ -85,6 +93,10 @@ fn answer(known: Catalog, frame: Frame) -> Frame uses tasks {
 
   claim if succeeds and requests.decode(frame) returns :total(lines, query) {
     answers_lines(result, known, lines, query)
+  }
+
+  claim if succeeds and requests.decode(frame) returns :formula_total(formula, query) {
+    answers_formula(result, known, formula, query)
   }
 
   // Only a shutdown leaves a request with no answer.
@@ -151,6 +163,12 @@ spec fn answers_lookup(reply: Frame, known: Catalog, id: IngredientId) -> Bool {
 spec fn answers_lines(reply: Frame, known: Catalog, lines: [Line], query: Query) -> Bool {
   any recipe: Recipe {
     recipes.is_unscaled(recipe, lines) and answers_recipe(reply, 0x82, known, recipe, query)
+  }
+}
+
+spec fn answers_formula(reply: Frame, known: Catalog, formula: Formula, query: Query) -> Bool {
+  any recipe: Recipe {
+    formulas.is_flattened(recipe, formula) and answers_recipe(reply, 0x84, known, recipe, query)
   }
 }
 

@@ -63,6 +63,7 @@ pub fn total(
   }
 
   in_unit = add_up(parts).over_count(batches).times(basis.share()).times(Fraction(1, unit.size))
+  prove is_exactly(in_unit, exact_total(parts, unit, basis, batches))
   :measured(in_unit.rounded(units.max_millionths) else return :too_large)
 }
 
