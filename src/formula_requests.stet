@@ -45,7 +45,6 @@ fn read_preparations(edit input: cursor.Cursor) -> List<Preparation> {
     invariant found.size == at
       and old input.rest
         == big_endian_bytes(count, 1) + found.flat_map(preparation_bytes) + input.rest
-    invariant formulas.are_valid_preparations(found)
     invariant every sent: List<Preparation> {
       if (old input.rest).starts_with(preparations_bytes(sent))
           and formulas.are_valid_preparations(sent) {

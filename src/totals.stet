@@ -106,6 +106,7 @@ fn add_up(parts: [Part]) -> Fraction {
 
   var sum = Fraction(0, 1)
   for line, part in parts {
+    // Nothing is rounded on the way.
     invariant is_exactly(sum, exact_sum(parts[..line]))
 
     sum = sum.plus(part.contribution() else panic("the line has no gaps"))

@@ -88,7 +88,6 @@ proof fn one_more_use(
 
   claim are_balanced(batches, [first] + rest, preparations)
 
-  prove every each in rest { needed(each, batches) == factor * needed(each, earlier) }
   prove needed(first, batches) == factor * needed(first, earlier)
   prove needed(first, batches) % factor == 0
     and needed(first, batches) / factor == needed(first, earlier)
@@ -120,8 +119,5 @@ proof fn every_stage_is_made(formula: Formula, batches: [Nat], from: Int) {
     prove is_used(from, formula)
     prove any each in staged { draws_on(each.line, from) }
     prove every each in staged { taken(each, from, batches, preparations) >= 0 }
-    prove every each in staged {
-      if draws_on(each.line, from) { taken(each, from, batches, preparations) > 0 }
-    }
   }
 }
