@@ -58,7 +58,7 @@ The proofs run from the file's bytes and a request's bytes to the reply's bytes.
 - It's exactly the next frame of the stream, however that was split. A frame is turned away only for a wrong marker or a body over 65,536 bytes, or if reading the connection fails.
 - It's decoded as just what its bytes say, and one that follows PROTOCOL.md is never refused at that step.
 - Its answer is sent, once, before the next request is read. Only a failed connection or a shutdown can leave it unanswered.
-- Before it totals each nutrient, the server checks whether a shutdown is out of time, and gives up if so.
+- Before it flattens a formula, and before it totals each nutrient, the server checks whether a shutdown is out of time, and gives up if so.
 
 **A lookup or a total** (`talk.answer`):
 - A lookup gives that ingredient's name, weights and facts as they were loaded, each fact under its own nutrient's name.
@@ -71,12 +71,20 @@ The proofs run from the file's bytes and a request's bytes to the reply's bytes.
 - Every amount has its unit and basis, and an unknown or a refused total has no amount.
 - A request with ids that aren't in the file gets an error that lists those ids, and no others.
 
+**A formula** (`Formula.flatten`, `talk.answer`):
+- One that's accepted has a use for every preparation, and the right kind of yield for every line that uses one.
+- It's answered as one flat recipe, so all that's proved of a recipe's total holds for it too.
+- That recipe has each ingredient's line once, at any depth, under its number in the request, and no other line.
+- Each line is scaled exactly, so that just as much of every preparation is made as its lines take. None is scaled to nothing.
+
 ## What's only tested
 - **The tables and limits that the claims share with the code:** each unit's size, kind, code and symbol, the errors' codes, and the limits on a number that's read and on a name.
 - **That a valid file is accepted.** That's proved only of each weight's and nutrient's cell, so it's only tested that the kind of space in a heading never gets a file refused. What's said about a mistake in the file is tested too.
 - **Which error an invalid request gets,** and the replies for a frame that's too long and a server that's too busy.
+- **That error 5 lists each id once,** and in the order sent.
+- **How long a formula takes.** The heaviest that we could build takes about half a second.
 - **Search,** once its request is decoded.
 - **Starting and stopping,** including that `main` serves the file that it was given, how long each takes, and the check that says a shutdown is out of time.
 - **That nothing panics.** That a count fits its field in a reply is checked at run time, and a panic would end only that connection.
 
-The built server is compared with an independent model on 5,000 random recipes and 20,000 damaged requests. It's also sent the largest requests, filled with clients, and stopped while it's busy.
+The built server is compared with an independent model on 5,000 random recipes, 2,000 random formulas and 40,000 damaged requests. It's also sent the largest requests, filled with clients, and stopped while it's busy.
