@@ -1,7 +1,7 @@
 # Notes
 
 ## Open questions about the spec
-None.
+- **Is it right that a trace is sent as a measured 0 (code 02)?** Its ticket says that it "works as `zero` does", allows no new code, and doesn't say which code it gets. Code 01 would call a nutrient that's there a verified zero, against rules 3 and 6. So a trace gets 02, and so does a total of only traces, or of traces and verified zeros.
 
 ## Rules that must always hold
 1. An unknown is never counted or reported as zero. If any of my ingredients lacks a value for a nutrient, I get no total for it.
@@ -17,7 +17,10 @@ None.
 11. Splitting a recipe into preparations never changes its total. I get what one flat recipe of the exactly scaled ingredients would give, rounded once.
 12. A preparation never hides an unknown, or a missing serving weight or density. I'm told which ingredient it is, however deep it lies.
 13. A preparation that I send never drops off the label. If no line uses it, I get an error and no total.
-14. A yield is never worked out from the ingredients, or converted to another kind. A line that needs a missing one gets an error, even if all its values are zeros.
+14. A yield is never worked out from the ingredients, or converted to another kind. A line that needs a missing one gets an error, even if all its values are zeros or traces.
+15. A trace never changes the number in my total, and never gets it refused for a missing serving weight or density. Only its unit has to convert.
+16. A trace is never called a verified zero, in a lookup or in a total, since the nutrient is there.
+17. A limit such as `<0.5` in my file is a mistake, and never a trace, since it may be far more than one.
 
 ## Other rules
 - A request with several mistakes gets the error for the first one in its bytes, unless its body is too long. Ids are looked up only once the rest is valid.
