@@ -41,7 +41,9 @@ A **fact** is one of these. Its quantity is the basis: the amount of food that i
 
     00                              unknown, which has no number
     01, number, unit, quantity      a verified zero, whose number is 0
-    02, number, unit, quantity      a measured amount
+    02, number, unit, quantity      a measured amount, or a trace, whose number is 0
+
+A **trace** is there, but is too little to put a number on. No measured amount in a fact is 0, so 02 with the number 0 is always a trace.
 
 ## Look up an ingredient
     request, kind 01:  id
@@ -85,10 +87,10 @@ Lines are counted from 0, and listed in order. The reply ends with the name of e
 | 04 | needs a density, since just one of them is a volume. |
 | 08 | has its value in a unit that doesn't convert to the one asked for, such as kcal to g. |
 
-A verified zero adds zero, whatever the line's quantity and the value's basis. So it never has 02 or 04, though it may have 08.
+A verified zero or a trace adds zero, whatever the line's quantity and the value's basis. So it never has 02 or 04, though it may have 08. A total with a trace in it is never a verified zero: if nothing else adds to it, its result is 02 with the number 0.
 
 ### Rounding
-Conversions and sums are exact. Each total is rounded once, to the nearest millionth of its unit, and a half goes up. A trace can round to 0, but its result is still 02, and never a verified zero. Rounding for a label, as the law sets it, is left to the client.
+Conversions and sums are exact. Each total is rounded once, to the nearest millionth of its unit, and a half goes up. A tiny measured total can round to 0, but its result is still 02, and never a verified zero. Rounding for a label, as the law sets it, is left to the client.
 
 ## Total a formula
 A formula is a product that's made in stages, such as a custard that goes into a filling that goes into a tart.
@@ -128,7 +130,7 @@ An ingredient matches if its name contains the text, ignoring case and any space
 | 6 | A unit isn't known, or can't be used there. |
 | 7 | A number is 0, or over 10^15. |
 | 8 | A recipe, a preparation or a product has no lines, or the request asks for no nutrients. |
-| 9 | The basis's two quantities aren't both weights, both volumes or both servings. The finished food has no serving weight or density to convert them by. Or a line measures a preparation in a kind for which it has no yield, even if all its values are zeros. |
+| 9 | The basis's two quantities aren't both weights, both volumes or both servings. The finished food has no serving weight or density to convert them by. Or a line measures a preparation in a kind for which it has no yield, even if all its values are zeros or traces. |
 | 10 | A line uses a preparation that isn't an earlier one. |
 | 11 | No line uses some preparation. This is found just after the product's last line. |
 | 12 | There are over 32 preparations, or over 255 lines in all. This is found at the count that goes over. |

@@ -1,5 +1,5 @@
 # Label Formula Lookup Wire
-A TCP server that looks up ingredients and totals the nutrients of a recipe, or of a formula that's made from preparations, in binary records. Every value has its unit and its basis. A total that would count an unknown as zero, or that needs a missing serving weight or density, is refused, and the ingredients responsible are named. A verified zero needs neither figure. PROTOCOL.md has the records, the errors and the rounding.
+A TCP server that looks up ingredients and totals the nutrients of a recipe, or of a formula that's made from preparations, in binary records. Every value has its unit and its basis. A total that would count an unknown as zero, or that needs a missing serving weight or density, is refused, and the ingredients responsible are named. A verified zero or a trace needs neither figure. PROTOCOL.md has the records, the errors and the rounding.
 
 ## Running it
     stet build
@@ -38,7 +38,10 @@ It has to end with a line break, LF or CRLF, or else it may have been cut short,
 | `12` | A measured amount, in the column's unit and on the row's basis |
 | `0.012 g`, `12 per 1 serving`, `0.012 g per 30 g` | The same, with a unit or a basis of its own |
 | `zero` | A verified zero. A plain `0` is a mistake, since exports often write it for "no data". |
+| `trace` or `Tr` | A trace: the nutrient is there, but there's too little to put a number on. It may have a unit or a basis of its own, as in `trace mg` or `Tr per 1 serving`. |
 | blank, or `unknown` | Unknown |
+
+A trace adds nothing to a total, in any amount of food. It's sent as a measured 0, and never as a verified zero. Only those two spellings count, and only for a nutrient's amount. A limit such as `<0.5` is a mistake, since it may be far more than a trace.
 
 A number is from 0.000001 to 1000000000, with at most six decimal places. PROTOCOL.md lists the units, whose case matters.
 

@@ -14,7 +14,9 @@ pub type Fact = unknown | known(Value)
 
 // How much of a nutrient there is in `basis`.
 pub data Value { amount: Amount, unit: NutrientUnit, basis: Quantity }
-pub type Amount = verified_zero | measured(Millionths)
+
+// A trace is there, but is too little to put a number on.
+pub type Amount = verified_zero | trace | measured(Millionths)
 
 // What a serving and a milliliter of an ingredient weigh, in grams, if the operator knows.
 pub data Weights { serving: Millionths?, density: Millionths? }

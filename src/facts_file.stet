@@ -17,7 +17,7 @@ table Problem        | advice: Literal {
   bad_name           | "a name has 1 to 255 bytes"
   bad_basis          | "a basis is an amount of food, such as 100 g, 100 ml or 1 serving"
   bad_number         | "a number is from 0.000001 to 1000000000, with at most six decimal places"
-  bad_value          | "write unknown, or a value such as: zero, 12, 12 mg, or 12 mg per 1 serving"
+  bad_value          | "write unknown, or a value such as: zero, trace, Tr, 12, 12 mg, or 12 mg per 1 serving"
   wrong_unit         | "the unit has to convert to the one in the column's heading"
   unverified_zero    | "write zero if this was verified, or unknown if it wasn't"
 }
@@ -240,6 +240,7 @@ fn parse_fact(cell: Str, column_unit: NutrientUnit, row_basis: Quantity) -> Fact
 
 fn parse_amount(word: Str) -> Amount {
   if word == "zero" { return :verified_zero }
+  if word == "trace" or word == "Tr" { return :trace }
   if units.parse_number(word) is some(number) { return :measured(number) }
 
   // Exports often write 0 for a value that nobody measured, so the operator has to say which it is.
@@ -368,6 +369,7 @@ spec fn spells_fact(cell: Str, fact: Fact, column_unit: NutrientUnit, row_basis:
 spec fn spells_amount(word: Str, amount: Amount) -> Bool {
   match amount {
     :verified_zero => word == "zero"
-    :measured(millionths) => word != "zero" and spells_number(word, millionths)
+    :trace => word == "trace" or word == "Tr"
+    :measured(millionths) => word is not "zero" | "trace" | "Tr" and spells_number(word, millionths)
   }
 }

@@ -71,8 +71,35 @@ test "a cell may have its own unit and basis" {
     == :known(Value { amount: :verified_zero, unit: :milligram, basis: serving })
 }
 
+test "a trace has its column's unit and its row's basis, unless it gives its own" {
+  word = each("trace", "Tr")
+  serving = Quantity { amount: 1_000_000, unit: :serving }
+  expect sodium(word) == :known(Value { amount: :trace, unit: :milligram, basis: hundred_grams })
+  expect sodium("{word} g") == :known(Value { amount: :trace, unit: :gram, basis: hundred_grams })
+  expect sodium("{word} per 1 serving")
+    == :known(Value { amount: :trace, unit: :milligram, basis: serving })
+  expect sodium(" {word} g per 1 serving ")
+    == :known(Value { amount: :trace, unit: :gram, basis: serving })
+}
+
+test "a trace has only two spellings, and a limit isn't one" {
+  expect sodium(each("TRACE", "Trace", "traces", "tr", "TR", "Tr.", "<0.5")) fails Mistake {
+    problem: :bad_value,
+    ..,
+  }
+
+  expect sodium(each("2 trace", "trace 2", "Tr kcal")) fails Mistake { problem: :wrong_unit, .. }
+}
+
+test "a trace can't be a serving weight, a density or the amount of a basis" {
+  word = each("trace", "Tr")
+  expect parse_weight(word) fails :bad_number
+  expect parse("{header}\n1,a,{word} g,,\n") fails Mistake { problem: :bad_basis, .. }
+  expect sodium("{each("5", "trace")} per {word} g") fails Mistake { problem: :bad_basis, .. }
+}
+
 test "a value that can't be read exactly is a mistake" {
-  expect sodium(each("trace", "<5", "-", "n/a", "5mg", "1 mg each")) fails Mistake {
+  expect sodium(each("traces", "<5", "-", "n/a", "5mg", "1 mg each")) fails Mistake {
     problem: :bad_value,
     ..,
   }

@@ -445,7 +445,7 @@ test "only a formula's final total is rounded, or can be too large" with scenari
   })
 }
 
-test "a preparation keeps a verified zero and a gap, and doesn't make a trace into a zero"
+test "a preparation keeps a verified zero and a gap, and doesn't make a tiny amount into a zero"
     with scenarios {
   with_file(example_file, () => {
     cubes = preparation([ingredient(sugar, 100, ml)], [quantity(4, serving)])
@@ -455,8 +455,8 @@ test "a preparation keeps a verified zero and a gap, and doesn't make a trace in
       [id(sugar) + name("White sugar")],
     )
 
-    trace = preparation([ingredient(flour, 1, mcg)], [quantity(1000, kg)])
-    expect send("a", formula([trace], [prepared(0, 1, g)], [want("protein", g)]))
+    speck = preparation([ingredient(flour, 1, mcg)], [quantity(1000, kg)])
+    expect send("a", formula([speck], [prepared(0, 1, g)], [want("protein", g)]))
       == formula_totals([name("protein") + measured(0, g, whole_recipe)])
   })
 }
@@ -729,7 +729,7 @@ fn bad_headers() -> List<List<u8>> {
 
 fn bad_rows() -> List<List<u8>> {
   cells = ["x,a,1 g,,,1", "0,a,1 g,,,1", "9999,,1 g,,,1", "9999,a,1,,,1", "9999,a,1 g,0,,1"]
-  endings = ["", ",0", ",trace", ",1 kJ", ",1\"", ",\"1\"1", ",\"1", ",1\r1"]
+  endings = ["", ",0", ",traces", ",1 kJ", ",1\"", ",\"1\"1", ",\"1", ",1\r1"]
   cells.map(row => concat([row]))
     + endings.map(end => concat(["9999,a,1 g,,", end]))
     + [concat(["9999,a,1 g,,,1", [0xc3]]), concat([[0xff], "9999,a,1 g,,,1"])]

@@ -183,6 +183,9 @@ fn put_fact(edit out: List<u8>, fact: Fact) {
   :known(value) = fact else return out.push(Status.unknown.code)
   match value.amount {
     :verified_zero => put_amount(edit out, :verified_zero, 0, value.unit)
+
+    // A trace has no status of its own, and the nutrient is there, so it's no verified zero.
+    :trace => put_amount(edit out, :measured, 0, value.unit)
     :measured(amount) => put_amount(edit out, :measured, amount, value.unit)
   }
 
@@ -316,6 +319,7 @@ spec fn fact_bytes(fact: Fact) -> List<u8> {
   :known(value) = fact else return [0]
   match value.amount {
     :verified_zero => amount_bytes(1, 0, value.unit) + quantity_bytes(value.basis)
+    :trace => amount_bytes(2, 0, value.unit) + quantity_bytes(value.basis)
     :measured(amount) => amount_bytes(2, amount, value.unit) + quantity_bytes(value.basis)
   }
 }

@@ -47,6 +47,11 @@ pub fn total(
   claim if parts.any(part => part.fact is :unknown) { result is :refused(_) }
   claim is_total_of(result, parts, unit, basis, batches)
 
+  // Nobody is told that a food is free of a nutrient that it has a trace of.
+  claim if parts.any(part => part.fact is :known(Value { amount: :trace, .. })) {
+    result is not :verified_zero
+  }
+
   // Nobody is sent to find a weight that can't change the answer.
   claim if result is :refused(culprits) {
     every culprit in culprits {
@@ -92,7 +97,7 @@ fn Part.gaps(self, unit: NutrientUnit) -> Gaps {
 
   :known(value) = @fact else return Gaps { value: true }
   matching_unit = value.unit.dimension != unit.dimension
-  if value.amount is :verified_zero { return Gaps { matching_unit } }
+  if value.amount is :verified_zero | :trace { return Gaps { matching_unit } }
   Gaps {
     serving_weight: @weights.serving is none and conversion.crosses(@used, value.basis, :servings),
     density: @weights.density is none and conversion.crosses(@used, value.basis, :volume),
@@ -125,7 +130,7 @@ fn Part.contribution(self) -> Fraction? {
 
   :known(value) = @fact else return none
   amount = match value.amount {
-    :verified_zero => return Fraction(0, 1)  // Zero is zero in any amount of food.
+    :verified_zero | :trace => return Fraction(0, 1)  // These add nothing in any amount of food.
     :measured(millionths) => millionths
   }
 
@@ -168,12 +173,13 @@ pub spec fn is_total_of(
 // In millionths.
 const billion = 1_000_000_000 * 1_000_000
 
-// A value can be added if it's known and its unit can be converted. Unless it's a verified zero,
-// its basis has to be converted too.
+// A value can be added if it's known and its unit can be converted. Unless it's a verified zero or
+// a trace, its basis has to be converted too.
 pub spec fn is_usable(part: Part, unit: NutrientUnit) -> Bool {
   :known(value) = part.fact else return false
   value.unit.dimension == unit.dimension
     and (is_verified_zero(part)
+      or value.amount is :trace
       or part.used.unit.dimension == value.basis.unit.dimension
       or (can_be_weighed(part.used, part.weights) and can_be_weighed(value.basis, part.weights)))
 }
@@ -249,7 +255,7 @@ spec fn is_exactly(actual: Fraction, exact: Ratio) -> Bool {
 }
 
 // In each batch, a line adds its value, times the food that's used, over the food that the value
-// describes.
+// describes. A verified zero or a trace adds nothing.
 spec fn exact_contribution(part: Part) -> Ratio {
   :known(value) = part.fact else return Ratio { top: 0, bottom: 0 }  // This isn't a number.
   :measured(amount) = value.amount else return Ratio { top: 0, bottom: 1 }

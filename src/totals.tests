@@ -13,6 +13,11 @@ fn zero(used: Str, per: Str) -> Part {
   Part { used: quantity(used), weights: no_weights, fact }
 }
 
+fn trace_in(used: Str, per: Str) -> Part {
+  fact = Fact.known(Value { amount: :trace, unit: :gram, basis: quantity(per) })
+  Part { used: quantity(used), weights: no_weights, fact }
+}
+
 fn portion(size: Str, of: Str) -> Basis {
   :portion(Portion { size: quantity(size), made: quantity(of) })
 }
@@ -51,6 +56,33 @@ test "a verified zero needs no serving weight or density, but its unit has to co
     == :refused([Culprit { line: 0, gaps: Gaps { matching_unit: true } }])
 }
 
+test "a trace adds nothing and needs no weights, but isn't a verified zero" {
+  used = each("20 g", "1 l", "2 serving", "1000000000 kg")
+  part = trace_in(used, per: each("0.000001 mcg", "100 ml", "1 serving"))
+  expect total([part], :microgram) == :measured(0)
+  expect total([zero("1 g", per: "1 g"), part], :gram) == :measured(0)
+  expect total([part, measured("50 g", "3", :gram, per: "100 g")], :gram) == :measured(1_500_000)
+  expect total([part, unknown("1 g")], :gram)
+    == :refused([Culprit { line: 1, gaps: Gaps { value: true } }])
+  expect total([part], :kilocalorie)
+    == :refused([Culprit { line: 0, gaps: Gaps { matching_unit: true } }])
+}
+
+test "one more line with a trace never changes the number in a total" (
+  parts: List<Part>,
+  extra: Part,
+  unit: NutrientUnit,
+  per: Quantity,
+  basis: Basis,
+) {
+  usable = parts.filter(part => part.gaps(unit) == Gaps {})
+  if usable.is_empty() { return }
+  line = Part { ..extra, fact: :known(Value { amount: :trace, unit, basis: per }) }
+  without = total(usable, unit, basis)
+  expected = if without is :verified_zero { Total.measured(0) } else { without }
+  expect total(usable + [line], unit, basis) == expected
+}
+
 test "every unknown is named, however little of it is used" {
   expect total([unknown("0.000001 mcg"), zero("1 g", per: "1 g"), unknown("1 kg")], :gram)
     == :refused([
@@ -74,7 +106,7 @@ test "a refusal says all that each line lacks" {
   ])
 }
 
-test "only the sum is rounded, and a trace isn't called a verified zero" {
+test "only the sum is rounded, and a tiny amount isn't called a verified zero" {
   third_of_a_step = measured("1 g", "0.000001", :gram, per: "3 g")
   expect total([third_of_a_step], :gram) == :measured(0)
   expect total([third_of_a_step, third_of_a_step], :gram) == :measured(1)
