@@ -533,6 +533,104 @@ test "a formula may have 32 preparations and 255 lines, however they're reused" 
   })
 }
 
+const oil: u32 = 6
+const lemon_juice: u32 = 7
+
+// The example file, with an oil on line 7 and a juice on line 8.
+fn file_with_traces(oil_protein: Str = "trace", oil_density: Str = "") -> List<u8> {
+  concat([
+    example_file,
+    "6,Sunflower oil,100 g,,{oil_density},899,{oil_protein},Tr,zero\n",
+    "7,Lemon juice,100 ml,,,7,0.3,1,trace mg per 1 serving\n",
+  ])
+}
+
+test "a lookup gives a trace as a measured 0, with its unit and basis" with scenarios {
+  with_file(file_with_traces(), () => {
+    expect send("a", lookup(oil)) == frame(0x81, [
+      id(oil) + name("Sunflower oil") + unknown + unknown,
+      hex("0004"),
+      name("energy") + measured(899_000_000, kcal, quantity(100, g)),
+      name("protein") + measured(0, g, quantity(100, g)),
+      name("sodium") + measured(0, mg, quantity(100, g)),
+      name("fiber") + zero(g, quantity(100, g)),
+    ])
+    expect send("a", lookup(lemon_juice))
+      .ends_with(name("fiber") + measured(0, mg, quantity(1, serving)))
+  })
+}
+
+test "a trace adds nothing to a recipe" with scenarios {
+  with_file(file_with_traces(), () => {
+    wanted = [want("energy", kcal), want("protein", g), want("sodium", mg)]
+    expect send("a", total([line(flour, 200, g), line(oil, 50, g)], wanted)) == totals([
+      energy(1_177_500_000),
+      name("protein") + measured(20_600_000, g, whole_recipe),
+      name("sodium") + measured(4_000_000, mg, whole_recipe),
+    ])
+  })
+}
+
+test "a trace needs no density, while a measured value still does" with scenarios {
+  with_file(file_with_traces(), () => {
+    wanted = [want("protein", g), want("energy", kcal)]
+    expect send("a", total([line(flour, 200, g), line(oil, 30, ml)], wanted)) == totals(
+      [
+        name("protein") + measured(20_600_000, g, whole_recipe),
+        name("energy") + hex("03 01  01 00000006 04"),
+      ],
+      [id(oil) + name("Sunflower oil")],
+    )
+  })
+}
+
+test "a trace needs no serving weight, and isn't blamed beside an unknown" with scenarios {
+  with_file(file_with_traces(), () => {
+    lines = [line(flour, 100, g), line(lemon_juice, 20, ml), line(syrup, 1, serving)]
+    expect send("a", total(lines[..2], [want("fiber", g)]))
+      == totals([name("fiber") + measured(2_700_000, g, whole_recipe)])
+    expect send("a", total(lines, [want("fiber", g)]))
+      == totals([name("fiber") + hex("03 01  02 00000005 01")], [id(syrup) + name("Vanilla syrup")])
+  })
+}
+
+test "a trace's unit has to convert" with scenarios {
+  with_file(file_with_traces(), () => {
+    lines = [line(flour, 200, g), line(oil, 50, g)]
+    expect send("a", total(lines, [want("protein", kcal)])) == totals(
+      [name("protein") + hex("03 02  00 00000001 08  01 00000006 08")],
+      [id(flour) + name("Wheat flour"), id(oil) + name("Sunflower oil")],
+    )
+  })
+}
+
+fn dressing() -> List<u8> {
+  preparation([ingredient(oil, 90, g), ingredient(lemon_juice, 30, ml)], [quantity(120, g)])
+}
+
+test "a trace adds nothing to a formula" with scenarios {
+  with_file(file_with_traces(), () => {
+    product = [prepared(0, 40, g), ingredient(flour, 100, g)]
+    wanted = [want("protein", g), want("sodium", mg), want("fiber", g)]
+    expect send("a", formula([dressing()], product, wanted)) == formula_totals([
+      name("protein") + measured(10_330_000, g, whole_recipe),
+      name("sodium") + measured(2_100_000, mg, whole_recipe),
+      name("fiber") + measured(2_700_000, g, whole_recipe),
+    ])
+  })
+}
+
+test "a total of only traces and verified zeros is a measured 0" with scenarios {
+  with_file(file_with_traces(), () => {
+    wanted = [want("fiber", g)]
+    results = [name("fiber") + measured(0, g, whole_recipe)]
+    expect send("a", total([line(lemon_juice, 20, ml)], wanted)) == totals(results)
+    expect send("a", total([line(oil, 50, g), line(lemon_juice, 20, ml)], wanted))
+      == totals(results)
+    expect send("a", formula([dressing()], [prepared(0, 40, g)], wanted)) == formula_totals(results)
+  })
+}
+
 test "a bad request is rejected, and the connection carries on" with scenarios {
   with_server(() => {
     expect send("a", frame(9, [id(1)])) == error(1)
@@ -715,6 +813,18 @@ test "a file that isn't UTF-8 is refused with the line that shows it" with scena
   // This is how Excel saves "Crème" on Windows, unless it's asked for UTF-8.
   file = concat([pantry, "5,Cr", [0xe8], "me,100 g,,,,,\n6,Salt,100 g,,,,,\n"])
   expect complaint_about(file).contains("line 6")
+}
+
+test "a cell that's only like a trace is refused, and so is a trace as a density" with scenarios {
+  cell = each("TRACE", "traces", "<0.5", "2 trace", "trace kcal", "0")
+  expect complaint_about(file_with_traces(oil_protein: cell))
+    .contains(`line 7, column "protein (g)"`)
+  expect complaint_about(file_with_traces(oil_density: "trace"))
+    .contains("line 7, column density_g_per_ml:")
+}
+
+test "the advice for a cell that can't be read has both words for a trace" with scenarios {
+  expect complaint_about(file_with_traces(oil_protein: "TRACE")).contains("zero, trace, Tr,")
 }
 
 // One mistake of each kind that the parser, the CSV reader and the decoder can find.
