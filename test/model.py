@@ -40,7 +40,7 @@ def contribution(ingredient, used, nutrient, unit):
         return 1, None
     status, value, basis = fact
     gaps = 0 if unit in family(value[1]) else 8
-    if status == "zero":
+    if status in ("zero", "trace"):
         return gaps, None if gaps else Fraction(0)
 
     def grams(food):
@@ -89,7 +89,8 @@ def expected_total(pantry, lines, nutrient, unit, basis):
     number = math.floor(exact * 10**6 + Fraction(1, 2))
     if number > 10**15:
         return ("too large",)
-    return "measured" if exact else "zero", (number, unit), basis
+    has_trace = any(pantry[id].facts[nutrient][0] == "trace" for id, _ in lines.values())
+    return "measured" if exact or has_trace else "zero", (number, unit), basis
 
 
 def any_quantity(units):
@@ -98,7 +99,7 @@ def any_quantity(units):
 
 
 def any_fact(units):
-    status = rng.choice(["unknown"] + ["zero"] * 3 + ["measured"] * 8)
+    status = rng.choice(["unknown"] + ["zero"] * 3 + ["trace"] * 2 + ["measured"] * 8)
     number, unit = any_quantity(units)
     value = (number if status == "measured" else 0, unit)
     return (status,) if status == "unknown" else (status, value, any_quantity(rng.choice(FOODS)))
@@ -131,7 +132,7 @@ def row(id, ingredient):
     def cell(status, value=None, basis=None):
         if status == "unknown":
             return rng.choice(["", "unknown"])
-        amount = "zero" if status == "zero" else decimal(value[0])
+        amount = rng.choice({"zero": ["zero"], "trace": ["trace", "Tr"], "measured": [decimal(value[0])]}[status])
         return f"{amount} {value[1]} per {decimal(basis[0])} {basis[1]}"
 
     weights = [decimal(each) if each else "" for each in (ingredient.serving, ingredient.density)]
@@ -140,6 +141,10 @@ def row(id, ingredient):
 
 def weight_fact(grams, per):
     return ("measured", (grams, "g"), (10**6, per)) if grams else ("unknown",)
+
+
+def sent_fact(status, *rest):
+    return "measured" if status == "trace" else status, *rest
 
 
 class SplittingClient(client.Client):
@@ -156,7 +161,8 @@ with serving(headings, [row(*entry) for entry in pantry.items()]):
     server = SplittingClient(*ADDRESS)
     for id, (name, serving_weight, density, facts) in pantry.items():
         weights = weight_fact(serving_weight, "serving"), weight_fact(density, "ml")
-        assert server.lookup(id) == (name, *weights, list(facts.items())), id
+        sent = [(nutrient, sent_fact(*fact)) for nutrient, fact in facts.items()]
+        assert server.lookup(id) == (name, *weights, sent), id
 
     seen = collections.Counter()
     for kind in ["recipe"] * 5000 + ["formula"] * 2000:
