@@ -55,7 +55,7 @@ The proofs run from the file's bytes and a request's bytes to the reply's bytes.
 - Each row becomes one ingredient, and each nutrient's heading one nutrient. Nothing else is added, and no two nutrients share a name.
 - A nutrient's name and unit are those in its heading, once each Unicode space there is a plain one.
 - Every figure comes from its own row and column, with the number, unit and basis that were written for it.
-- A blank or `unknown` cell is unknown. Only the word `zero` is a verified zero, and a `0` never becomes a value.
+- A blank or `unknown` cell is unknown. Only the word `zero` is a verified zero, only `trace` and `Tr` are a trace, and a `0` never becomes a value.
 
 **A request** (`frames.read`, `requests.decode`, `talk.handle_connection`):
 - It's exactly the next frame of the stream, however that was split. A frame is turned away only for a wrong marker or a body over 65,536 bytes, or if reading the connection fails.
@@ -64,13 +64,13 @@ The proofs run from the file's bytes and a request's bytes to the reply's bytes.
 - Before it flattens a formula, and before it totals each nutrient, the server checks whether a shutdown is out of time, and gives up if so.
 
 **A lookup or a total** (`talk.answer`):
-- A lookup gives that ingredient's name, weights and facts as they were loaded, each fact under its own nutrient's name.
+- A lookup gives that ingredient's name, weights and facts as they were loaded, each fact under its own nutrient's name. A trace is given as a measured 0.
 - A recipe gets one result for each nutrient that it asks for, in order and under that nutrient's name. Each line counts with its own amount, and its own ingredient's value and weights.
 - A total is refused exactly when a line's value is unknown, or its unit doesn't convert, or it's a measured value whose basis doesn't. The refusal lists every such line, in order, and no other.
 - A line's reasons are just those that apply. A serving weight or a density is asked for only if it's missing and the line can't be added without it, and so only for a measured value.
 - The reply names each ingredient that a refusal mentions, once, and no other.
-- A total is a verified zero exactly when all its values are, and all their units convert.
-- Any other total is the exact sum, in the unit and on the basis asked for, rounded once. A verified zero adds zero to it, in any amount of food. It's called too large exactly when that's over a billion units.
+- A total is a verified zero exactly when all its values are, and all their units convert. So one with a trace in it never is.
+- Any other total is the exact sum, in the unit and on the basis asked for, rounded once. A verified zero or a trace adds zero to it, in any amount of food. It's called too large exactly when that's over a billion units.
 - Every amount has its unit and basis, and an unknown or a refused total has no amount.
 - A request with ids that aren't in the file gets an error that lists those ids, and no others.
 
