@@ -48,10 +48,10 @@ A number is from 0.000001 to 1000000000, with at most six decimal places. PROTOC
 In a nutrient's heading, each Unicode space (category Zs), such as a no-break space, counts as one plain space. Lookups and totals use the name with plain spaces, and two headings that then have the same name are a mistake. Nothing else counts as alike: `Fat` and `fat` are two nutrients, a name in a request is matched byte for byte, and a no-break space in any other cell, such as an ingredient's name, stays as it is.
 
 ## What's proved
-The proofs run from the file's bytes and a request's bytes to the reply's bytes. They take Stet's own libraries, such as those for CSV, Unicode, decimals and sockets, as given. They're about calls that return, so they don't rule out a panic.
+The proofs run from the file's bytes and a request's bytes to the reply's bytes. They take Stet's own libraries, such as those for CSV, Unicode, decimals and sockets, as given. They say what an answer is, and not how soon it comes. They don't rule out a panic, or that a connection is ended for using too much memory or time.
 
 **The facts file,** if it's accepted (`facts_file.decode`, `facts_file.parse`):
-- It ends with a line break. The server reads one file, once, and doesn't listen unless that holds (`main`).
+- The server reads one file, once, and doesn't listen unless it ends with a line break (`main`).
 - Each row becomes one ingredient, and each nutrient's heading one nutrient. Nothing else is added, and no two nutrients share a name.
 - A nutrient's name and unit are those in its heading, once each Unicode space there is a plain one.
 - Every figure comes from its own row and column, with the number, unit and basis that were written for it.
@@ -60,7 +60,7 @@ The proofs run from the file's bytes and a request's bytes to the reply's bytes.
 **A request** (`frames.read`, `requests.decode`, `talk.handle_connection`):
 - It's exactly the next frame of the stream, however that was split. A frame is turned away only for a wrong marker or a body over 65,536 bytes, or if reading the connection fails.
 - It's decoded as just what its bytes say, and one that follows PROTOCOL.md is never refused at that step.
-- Its answer is sent, once, before the next request is read. Only a failed connection or a shutdown can leave it unanswered.
+- Once it's read, it gets one reply, in the order that the requests came. Only a failed connection or a shutdown can leave it unanswered.
 - Before it flattens a formula, and before it totals each nutrient, the server checks whether a shutdown is out of time, and gives up if so.
 
 **A lookup or a total** (`talk.answer`):
@@ -70,22 +70,22 @@ The proofs run from the file's bytes and a request's bytes to the reply's bytes.
 - A line's reasons are just those that apply. A serving weight or a density is asked for only if it's missing and the line can't be added without it, and so only for a measured value.
 - The reply names each ingredient that a refusal mentions, once, and no other.
 - A total is a verified zero exactly when all its values are, and all their units convert. So one with a trace in it never is.
-- Any other total is the exact sum, in the unit and on the basis asked for, rounded once. A verified zero or a trace adds zero to it, in any amount of food. It's called too large exactly when that's over a billion units.
+- Any other total that isn't refused is the exact sum, in the unit and on the basis asked for, rounded once. A verified zero or a trace adds zero to it, in any amount of food. It's called too large exactly when the rounded sum is over a billion units.
 - Every amount has its unit and basis, and an unknown or a refused total has no amount.
-- A request with ids that aren't in the file gets an error that lists those ids, and no others.
+- An otherwise valid request with ids that aren't in the file gets an error that lists those ids, and no others.
 
 **A formula** (`Formula.flatten`, `talk.answer`):
 - One that's accepted has a use for every preparation, and the right kind of yield for every line that uses one.
 - It's answered as one flat recipe, so all that's proved of a recipe's total holds for it too.
 - That recipe has each ingredient's line once, at any depth, under its number in the request, and no other line.
-- Each line is scaled exactly, so that just as much of every preparation is made as its lines take. None is scaled to nothing.
+- Each line is scaled by exactly the share of its preparation that goes into the product, counting every use. None is scaled to nothing.
 
 ## What's only tested
-- **The tables and limits that the claims share with the code:** each unit's size, kind, code and symbol, the errors' codes, and the limits on a number that's read and on a name.
-- **That a valid file is accepted.** That's proved only of each weight's and nutrient's cell, so it's only tested that the kind of space in a heading never gets a file refused. What's said about a mistake in the file is tested too.
+- **The tables and limits that the claims share with the code:** each unit's size, kind, code and symbol, the errors' codes, and the limits on a number that's read and on a name. So a wrong size for an ounce would give wrong totals, and pass the proofs.
+- **That a valid file is accepted.** It's proved that a valid serving weight, density or nutrient's cell is never refused. The rest is tested, such as headings with any kind of space, and what's said about a mistake.
 - **Which error an invalid request gets,** and the replies for a frame that's too long and a server that's too busy.
-- **That error 5 lists each id once,** and in the order sent.
-- **How long a formula takes.** The heaviest that we could build takes about half a second.
+- **That an id which isn't in the file is listed just once,** and in the order sent.
+- **How long a formula takes.** The heaviest that we could build takes about half a second. Hundreds of those at once can keep a new client waiting for minutes.
 - **Search,** once its request is decoded.
 - **Starting and stopping,** including that `main` serves the file that it was given, how long each takes, and the check that says a shutdown is out of time.
 - **That nothing panics.** That a count fits its field in a reply is checked at run time, and a panic would end only that connection.
