@@ -934,3 +934,37 @@ test "headings that differ in case are two nutrients" with scenarios {
     ])
   })
 }
+
+fn example_text() -> Str { example_file.utf8() else panic("the example file is UTF-8") }
+
+// The example file, with a pizza base on line 7 and a tortilla on line 9.
+fn file_with_names(pizza: Str, tortilla: Str) -> Text {
+  example_text()
+    + "6,{pizza},100 g,,,270,9,,2\n"
+    + "7,Olive oil,100 g,,,884,zero,2,zero\n"
+    + "8,{tortilla},100 g,,,310,8,600,3\n"
+}
+
+test "two stray quotes don't join the rows between them" with scenarios {
+  file = file_with_names(`"Pizza base`, `Tortilla 12"`).replace("\n", each("\n", "\r\n"))
+  complaint = complaint_about(file)
+  expect complaint.contains("line 7:")
+  expect complaint.contains("stray quote")
+}
+
+test "a quoted name may have a comma or a doubled quote" with scenarios {
+  file = file_with_names(`"Pizza base, thin"`, `"Tortilla 12"""`)
+  with_file(file.replace("\n", each("\n", "\r\n")), () => {
+    expect send("a", total([line(6, 100, g)], [want("energy", kcal), want("sodium", mg)]))
+      == totals(
+        [energy(270_000_000), name("sodium") + hex("03 01  00 00000006 01")],
+        [id(6) + name("Pizza base, thin")],
+      )
+    expect send("a", lookup(8)).contains(id(8) + name(`Tortilla 12"`))
+  })
+}
+
+test "a line break in a heading, or at the end of a figure, is a mistake" with scenarios {
+  (cell, broken, at) = each(("sodium (mg)", "\"sod\nium (mg)\"", 1), ("72", "\"72\n\"", 5))
+  expect complaint_about(example_text().replace(cell, broken)).contains("line {at}:")
+}
