@@ -59,7 +59,12 @@ fn line_after(bytes: [u8]) -> Size { bytes.count(byte => byte == '\n') + 1 }
 pub fn parse(text: Str) -> Catalog {
   claim if succeeds and csv.rows(text, ',') returns cells { spells_catalog(cells, result) }
 
-  // So the claim above leaves out no file that's accepted.
+  // No row runs over a line's end, so no ingredient has a figure from another one's line.
+  claim if succeeds and csv.rows(text, ',') returns cells {
+    every row in cells { is_on_one_line(row) }
+  }
+
+  // So the claims above leave out no file that's accepted.
   claim if succeeds { csv.rows(text, ',') never fails }
 
   var rows = csv.named_reader(text, ',')
@@ -262,6 +267,12 @@ fn parse_unit(symbol: Str, column_unit: NutrientUnit) -> NutrientUnit {
 spec fn spells_catalog(rows: [List<Text>], known: Catalog) -> Bool {
   rows.size > 0 and any columns: List<NutrientColumn> {
     are_columns_of(columns, rows[0]) and has_rows(known, rows[0], rows[1..], columns)
+  }
+}
+
+spec fn is_on_one_line(row: [Text]) -> Bool {
+  every cell in row {
+    every byte in cell.bytes { byte != '\n' and byte != '\r' }
   }
 }
 
