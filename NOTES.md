@@ -21,6 +21,7 @@
 15. A trace never changes the number in my total, and never gets it refused for a missing serving weight or density. Only its unit has to convert.
 16. A trace is never called a verified zero, in a lookup or in a total, since the nutrient is there.
 17. A limit such as `<0.5` in my file is a mistake, and never a trace, since it may be far more than one.
+18. An ingredient's figures all come from the one line of my file that has its id.
 
 ## Other rules
 - A request with several mistakes gets the error for the first one in its bytes, unless its body is too long. Ids are looked up only once the rest is valid.
@@ -30,6 +31,7 @@
 - In a search, accents count, so `creme` doesn't find `Crème`. The Turkish İ and ı don't match i and I.
 - Two ingredients may have the same name. Two nutrients may not.
 - The limit of 255 bytes on a nutrient's name applies once its spaces are plain. A mistake quotes the heading as it was written.
+- A quote that's never closed, and a CR with no LF after it, are each reported as a line break in a cell.
 - A file may have no ingredients, or no nutrients.
 - A file with no line break at its end is reported as cut short, whatever else is wrong with it. So is an empty file.
 - The server exits with 2 for a bad option, and with 1 for a bad file or an address that it can't listen on.

@@ -23,7 +23,9 @@ A formula lists each preparation with its yields, and then the product. `P0` is 
 ## The facts file
 It's CSV in UTF-8, with a row for each ingredient, as in examples/facts.csv. It's read once, at the start. A mistake in it stops the server, which says on what line.
 
-It has to end with a line break, LF or CRLF, or else it may have been cut short, and the server won't start. A file that's cut just after a line break can't be told from a whole one, so it's served without the rows that it lost.
+Each row is one line. A cell in quotes may have commas and doubled quotes, as in `"Tortilla, 12"""`. A line break (LF or CR) inside any cell or heading is a mistake, since two stray quotes would otherwise join rows. The server names the line on which that cell begins.
+
+The file has to end with a line break, LF or CRLF, or else it may have been cut short, and the server won't start. A file that's cut just after a line break can't be told from a whole one, so it's served without the rows that it lost.
 
 | Column | Holds |
 |-|-|
@@ -52,6 +54,7 @@ The proofs run from the file's bytes and a request's bytes to the reply's bytes.
 
 **The facts file,** if it's accepted (`facts_file.decode`, `facts_file.parse`):
 - The server reads one file, once, and doesn't listen unless it ends with a line break (`main`).
+- No cell or heading has a line break in it, so each row is one line.
 - Each row becomes one ingredient, and each nutrient's heading one nutrient. Nothing else is added, and no two nutrients share a name.
 - A nutrient's name and unit are those in its heading, once each Unicode space there is a plain one.
 - Every figure comes from its own row and column, with the number, unit and basis that were written for it.

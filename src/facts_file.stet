@@ -36,6 +36,15 @@ pub CutShort is Shown {
   }
 }
 
+// `line` is where the cell begins.
+pub data LineBreakInCell { line: Int }
+
+pub LineBreakInCell is Shown {
+  fn text(self) -> LogLine {
+    "line {@line}: a cell has a line break in it. Look for a stray quote, or a place where a CR isn't followed by an LF"
+  }
+}
+
 // `position` counts all of the file's columns, from 0.
 data NutrientColumn { position: Size, heading: Text, name: Name, unit: NutrientUnit }
 
@@ -67,7 +76,7 @@ pub fn parse(text: Str) -> Catalog {
   // So the claims above leave out no file that's accepted.
   claim if succeeds { csv.rows(text, ',') never fails }
 
-  var rows = csv.named_reader(text, ',')
+  var rows = read_header(text)
   columns = nutrient_columns(rows.names, rows.line)
   var known = Catalog.new(columns.map(column => column.name))
 
@@ -79,7 +88,7 @@ pub fn parse(text: Str) -> Catalog {
   prove headings.size > 0
   prove all_rows.size > 0 and all_rows[1..] == csv.table_of(rows.remaining(), ',')
   prove if csv.rows(text, ',') returns cells { cells[0] == headings }
-  while rows.next() {
+  while read_row(edit rows, text) {
     invariant rows.names == headings and not rows.is_exact() and rows.separator_byte() == ','
     invariant if csv.is_table(rows.remaining(), ',', rows.max_cells) {
       csv.is_table(csv.without_bom(text, true), ',', rows.max_cells)
@@ -92,6 +101,10 @@ pub fn parse(text: Str) -> Catalog {
       has_rows(known, headings, cells[1..known.ingredients.size + 1], columns)
     }
 
+    invariant if csv.rows(text, ',') returns cells {
+      every row in cells[..known.ingredients.size + 1] { is_on_one_line(row) }
+    }
+
     prove if csv.rows(text, ',') returns cells { cells.get(known.ingredients.size + 1) == rows.row }
     if not known.add(read_cell(rows, "id", parse_id), read_ingredient(rows, columns)) {
       fail Mistake { line: rows.line, column: "id", problem: :repeated_id }
@@ -99,6 +112,41 @@ pub fn parse(text: Str) -> Catalog {
   }
 
   known
+}
+
+fn read_header(text: Str) -> csv.Reader {
+  rows = csv.named_reader(text, ',') catch error { refuse_invalid_csv(text, error) }
+  refuse_line_breaks(rows.names, rows.line)
+  rows
+}
+
+// Returns false if `text` has no more rows.
+fn read_row(edit rows: csv.Reader, text: Str) -> Bool {
+  has_row = rows.next() catch error { refuse_invalid_csv(text, error) }
+  if has_row { refuse_line_breaks(rows.row, rows.line) }
+  has_row
+}
+
+// CSV allows them between quotes, but then two stray quotes would join rows. A row's first cell
+// that has one always begins on the row's own `line`.
+fn refuse_line_breaks(row: [Text], line: Int) {
+  claim succeeds == is_on_one_line(row)
+
+  if row.any(cell => cell.bytes.any(byte => byte is '\n' | '\r')) { fail LineBreakInCell { line } }
+}
+
+// After a stray quote, the reader may go on for many lines before it finds anything wrong.
+fn refuse_invalid_csv(text: Str, error: csv.ParseError) -> never {
+  for at, line in text.lines().first_items(error.line) {
+    if line.has('\r') or leaves_quote_open(line) { fail LineBreakInCell { line: at + 1 } }
+  }
+
+  fail error
+}
+
+fn leaves_quote_open(line: Str) -> Bool {
+  _ = csv.rows(line, ',') catch error { return error.kind is :unclosed_quote }
+  false
 }
 
 fn nutrient_columns(headings: [Text], line: Int) -> List<NutrientColumn> {

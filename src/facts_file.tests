@@ -23,8 +23,7 @@ test "ingredients are read by their columns' names" {
 test "a cell stays with its column and its row, wherever the fixed columns are" {
   file = """
     fat (g),id,salt (mg),name,basis,energy (kJ),density_g_per_ml,serving_g,iron (mcg)
-    ,2,zero,"Two
-    lines",100 g,5,,,unknown
+    ,2,zero,"Two, quoted",100 g,5,,,unknown
 
     7,1,,One,1 l,unknown,,,zero
     """
@@ -174,7 +173,7 @@ test "wherever a file is cut, it's refused or gives only ingredients that the wh
     "{header},sodium (mg)",
     "1,Crème,100 g,,,{last_cells[each(0..last_cells.size)]}",
     "",
-    "2,\"Sea\nsalt\",100 g,,,zero\n",
+    "2,\"Salt, sea\",100 g,,,zero\n",
   ]
   file = rows.join("\n").replace("\n", each("\n", "\r\n"))
   whole = parse(decode(file))

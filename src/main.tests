@@ -845,7 +845,7 @@ fn bad_rows() -> List<List<u8>> {
     + [concat(["9999,a,1 g,,,1", [0xc3]]), concat([[0xff], "9999,a,1 g,,,1"])]
 }
 
-type Filler = blank_line | row | row_of_two_lines
+type Filler = blank_line | row | row_with_quotes
 
 data Layout { has_bom: Bool, has_crlf: Bool, blanks_first: [Bool; 2], above: [Filler; 3] }
 
@@ -858,7 +858,7 @@ test "any mistake in the file is reported with its own line" (layout: Layout) wi
     rows += line_end + match filler {
       :blank_line => ""
       :row => "{at + 1},a,1 g,,,1"
-      :row_of_two_lines => "{at + 1},\"a{line_end}b\",1 g,,,1"
+      :row_with_quotes => "{at + 1},\"a,\"\"b\",1 g,,,1"
     }
   }
 
