@@ -7,10 +7,8 @@ import concurrent.futures
 import threading
 import time
 
-from support.server import ADDRESS, client, decimal, serving
-
-MOST = 10**15
-NUTRIENTS = [f"{n:0>200}" for n in range(1000)]
+from support.heaviest import LINES, MOST, NUTRIENTS, WANTED, chain, name, serving_heaviest
+from support.server import ADDRESS, client
 
 
 def timed(label, call, *arguments):
@@ -18,26 +16,6 @@ def timed(label, call, *arguments):
     result = call(*arguments)
     print(f"{label}: {time.monotonic() - start:.3f} s")
     return result
-
-
-def name(id):
-    return f"{id:x>255}"
-
-
-def row(id):
-    # Every line has a different and very long denominator, which is the most work for an exact sum.
-    large = decimal(MOST - id)
-    return [id, name(id), f"{large} l", large, large, *["1"] * len(NUTRIENTS)]
-
-
-def chain(ingredients, uses):
-    """Returns 32 preparations and a product. In each stage, `uses` lines share one batch of the one before."""
-    stages = [ingredients[stage::33] for stage in range(33)]
-    yields = [(MOST - number, "kg") for number in range(32)]
-    for number, (made, unit) in enumerate(yields):
-        amounts = [made // uses - at for at in range(1, uses)]
-        stages[number + 1] += [(client.Prepared(number), (amount, unit)) for amount in [*amounts, made - sum(amounts)]]
-    return [(lines, [made, (MOST, "l"), (MOST, "serving")]) for lines, made in zip(stages, yields)], stages[32]
 
 
 class CrowdClient(client.Client):
@@ -49,25 +27,22 @@ class CrowdClient(client.Client):
         self.all_sent.wait()
 
 
-with serving([f"{nutrient} (g)" for nutrient in NUTRIENTS], map(row, range(255))) as process:
+with serving_heaviest() as process:
     server = client.Client(*ADDRESS)
     facts = timed("widest lookup", server.lookup, 0)[3]
     assert facts == [(nutrient, ("measured", (10**6, "g"), (MOST, "l"))) for nutrient in NUTRIENTS]
     assert timed("longest search", server.search, name(7)) == (1, [(7, name(7))])
     assert server.search("") == (255, [(id, name(id)) for id in range(100)])
 
-    # A serving weighs as much as a milliliter here, so each line adds a thousandth of a gram.
-    lines = [(id, (MOST - id, "serving")) for id in range(255)]
-    wanted = [(nutrient, "g") for nutrient in NUTRIENTS[-255:]]
-    sums = [(nutrient, ("measured", (255_000, "g"), None)) for nutrient, _ in wanted], {}
-    assert timed("hardest total", server.total, lines, wanted) == sums
+    sums = [(nutrient, ("measured", (255_000, "g"), None)) for nutrient, _ in WANTED], {}
+    assert timed("hardest total", server.total, LINES, WANTED) == sums
 
-    results, names = timed("longest refusal", server.total, lines, [(n, "IU") for n, _ in wanted])
-    assert results == [(n, ("refused", [(id, id, 8) for id in range(255)])) for n, _ in wanted]
+    results, names = timed("longest refusal", server.total, LINES, [(n, "IU") for n, _ in WANTED])
+    assert results == [(n, ("refused", [(id, id, 8) for id in range(255)])) for n, _ in WANTED]
     assert names == {id: name(id) for id in range(255)}
 
     try:
-        server.total([(1000 + id, used) for id, used in lines], wanted)
+        server.total([(1000 + id, used) for id, used in LINES], WANTED)
         raise AssertionError("the ids aren't in the file")
     except client.Rejected as error:
         assert error.args == (5, list(range(1000, 1255)))
@@ -75,28 +50,28 @@ with serving([f"{nutrient} (g)" for nutrient in NUTRIENTS], map(row, range(255))
     # Each use lengthens the counts of batches, and each ingredient the sum, so a mix is hardest.
     for uses in [1, 2, 3, 7]:
         count = 255 - 32 * uses
-        results = [(nutrient, ("measured", (count * 1000, "g"), None)) for nutrient, _ in wanted]
+        results = [(nutrient, ("measured", (count * 1000, "g"), None)) for nutrient, _ in WANTED]
         start = time.monotonic()
-        assert timed(f"formula with {uses} uses", server.formula, *chain(lines[:count], uses), wanted) == (results, {})
+        assert timed(f"formula with {uses} uses", server.formula, *chain(LINES[:count], uses), WANTED) == (results, {})
         assert time.monotonic() - start < 5
 
-    preparations, product = chain(lines[:223], 1)
+    preparations, product = chain(LINES[:223], 1)
     sent = [source for stage, _ in [*preparations, (product, [])] for source, _ in stage]
     culprits = [(at, id, 8) for at, id in enumerate(sent) if not isinstance(id, client.Prepared)]
-    results, names = timed("longest refusal of a formula", server.formula, preparations, product, [(n, "IU") for n, _ in wanted])
-    assert results == [(n, ("refused", culprits)) for n, _ in wanted]
+    results, names = timed("longest refusal of a formula", server.formula, preparations, product, [(n, "IU") for n, _ in WANTED])
+    assert results == [(n, ("refused", culprits)) for n, _ in WANTED]
     assert names == {id: name(id) for id in range(223)}
 
     with concurrent.futures.ThreadPoolExecutor(8) as pool:
-        hard = [pool.submit(client.Client(*ADDRESS).total, lines, wanted) for _ in range(8)]
+        hard = [pool.submit(client.Client(*ADDRESS).total, LINES, WANTED) for _ in range(8)]
         time.sleep(0.1)
         assert timed("search beside eight of the hardest totals", server.search, name(7))[0] == 1
         assert all(future.result() == sums for future in hard)
 
     with concurrent.futures.ThreadPoolExecutor(CrowdClient.COUNT) as pool:
         crowd = [CrowdClient(*ADDRESS) for _ in range(CrowdClient.COUNT)]
-        hard = [pool.submit(each.total, lines, wanted) for each in crowd[:300]]
-        formulas = [pool.submit(each.formula, *chain(lines[:191], 2), wanted) for each in crowd[300:]]
+        hard = [pool.submit(each.total, LINES, WANTED) for each in crowd[:300]]
+        formulas = [pool.submit(each.formula, *chain(LINES[:191], 2), WANTED) for each in crowd[300:]]
         CrowdClient.all_sent.wait()
         process.terminate()
 
@@ -105,5 +80,5 @@ with serving([f"{nutrient} (g)" for nutrient in NUTRIENTS], map(row, range(255))
 
         # A client gets its whole answer, or its connection is closed.
         assert all(isinstance(future.exception(), EOFError) or future.result() == sums for future in hard)
-        sums = [(nutrient, ("measured", (191_000, "g"), None)) for nutrient, _ in wanted], {}
+        sums = [(nutrient, ("measured", (191_000, "g"), None)) for nutrient, _ in WANTED], {}
         assert all(isinstance(future.exception(), EOFError) or future.result() == sums for future in formulas)
