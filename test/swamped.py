@@ -21,6 +21,21 @@ def sending_as_they_connect(count):
     return crowd
 
 
+def sending_once_all_connect(count):
+    crowd = [connect() for _ in range(count)]
+    for each in crowd:
+        each.send(FORMULA)
+    return crowd
+
+
+def sending_several_once_served(count):
+    crowd = [connect() for _ in range(count)]
+    assert all(each.search(name(7))[0] == 1 for each in crowd)
+    for each in crowd:
+        each.send(FORMULA * 2)
+    return crowd
+
+
 def expect_to_hear(crowd, newcomer=None):
     start = time.monotonic()
     newcomer = newcomer or connect()
@@ -34,10 +49,23 @@ def expect_to_hear(crowd, newcomer=None):
     assert waited < PATIENCE
 
 
-for count in 300, 50:
-    with serving_heaviest():
+for count, gather in [
+    (50, sending_as_they_connect),
+    (50, sending_once_all_connect),
+    (300, sending_as_they_connect),
+    (500, sending_as_they_connect),
+    (500, sending_once_all_connect),
+    (500, sending_several_once_served),
+]:
+    with serving_heaviest() as process:
         early = connect()
-        crowd = sending_as_they_connect(count)
-        time.sleep(1)
-        expect_to_hear(crowd)
+        crowd = gather(count)
+        for pause in 0, 1:
+            time.sleep(pause)
+            expect_to_hear(crowd)
         expect_to_hear(crowd, early)
+
+        # The limit is 4 s, and the rest allows for a busy machine.
+        process.terminate()
+        assert process.wait(10) == 0
+        crowd.clear()
