@@ -88,7 +88,8 @@ The proofs run from the file's bytes and a request's bytes to the reply's bytes.
 - **That a valid file is accepted.** It's proved that a valid serving weight, density or nutrient's cell is never refused. The rest is tested, such as headings with any kind of space, and what's said about a mistake.
 - **Which error an invalid request gets,** and the replies for a frame that's too long and a server that's too busy.
 - **That an id which isn't in the file is listed just once,** and in the order sent.
-- **How long a formula takes.** The heaviest that we could build takes about half a second. Hundreds of those at once can keep a new client waiting for minutes.
+- **How long a formula takes.** The heaviest that we could build takes about half a second. Requests take turns, so 500 of those at once take minutes, and hold about 200 MB. They all get their answers (slow/swamped_answers.py, which is run by hand).
+- **That a new client hears from a swamped server.** Beside 500 connections that each have the heaviest formula in hand, its lookup gets its reply or error 4 within 10 seconds. Beside 50, it gets its reply.
 - **Search,** once its request is decoded.
 - **Starting and stopping,** including that `main` serves the file that it was given, how long each takes, and the check that says a shutdown is out of time.
 - **That nothing panics.** That a count fits its field in a reply is checked at run time, and a panic would end only that connection.

@@ -18,6 +18,10 @@ pub const options: listener.Options = listener.Options {
   memory_per_connection: 2 << 20,  // for a refusal of 255 nutrients by 255 lines
   limits: tasks.Limits { cpu: :per_slice(10s), memory: 16 << 20 },
 
+  // Heavy requests already take turns, in `wait_for_turn`. The listener's queue would leave a new
+  // client unread until those ahead of it had finished, however little it asks for.
+  queues_new_callers: false,
+
   // The listener would drop any frame whose bytes 4 to 7 happen to be STUN's magic number. It's the
   // frame's marker that keeps out what a web page can send.
   http: true,
