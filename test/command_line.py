@@ -1,5 +1,5 @@
 #!/usr/bin/env python3
-"""Checks that the example client sends the recipe that it was given, whatever nutrients are called."""
+"""Checks that the example client sends just what it was given or says why it can't, and how it shows a trace."""
 import itertools
 import subprocess
 import sys
@@ -7,9 +7,15 @@ import sys
 from support.server import ADDRESS, client, serving
 
 
-def total(*words):
-    command = [sys.executable, client.__file__, "%s:%d" % ADDRESS, "total", *words]
-    return subprocess.run(command, stdout=subprocess.PIPE, text=True, check=True).stdout
+def run(*words):
+    command = [sys.executable, client.__file__, "%s:%d" % ADDRESS, *words]
+    return subprocess.run(command, capture_output=True, text=True)
+
+
+def answer(*words):
+    done = run(*words)
+    assert done.returncode == 0, done
+    return done.stdout
 
 
 # These are made of what the client's other arguments are made of.
@@ -20,5 +26,41 @@ rows = [[id, "Oil", "100 g", "", "", *["9"] * len(NAMES)] for id in (1, 2, 18)]
 with serving([f"{name} (g)" for name in NAMES], rows):
     for name in NAMES:
         for wanted in [name, "fat"], ["fat", name]:
-            printed = total("1:100:g", "for", *(f"{each}:g" for each in wanted))
+            printed = answer("total", "1:100:g", "for", *(f"{each}:g" for each in wanted))
             assert printed == "".join(f"{each}: 9 g per recipe\n" for each in wanted), (wanted, printed)
+
+rows = [
+    [1, "Wheat flour", "100 g", "30", "", "364", "10.3", "2", "2.7"],
+    [6, "Sunflower oil", "100 g", "", "", "899", "trace", "Tr", "zero"],
+]
+with serving(["energy (kcal)", "protein (g)", "sodium (mg)", "fiber (g)"], rows):
+    assert answer("lookup", "6").splitlines()[3:] == [
+        "  energy: 899 kcal per 100 g",
+        "  protein: 0 g per 100 g (trace)",
+        "  sodium: 0 mg per 100 g (trace)",
+        "  fiber: 0 g per 100 g (verified zero)",
+    ]
+    for command in "total", "formula":
+        assert answer(command, *"6:50:g for protein:g fiber:g energy:kcal".split()).splitlines() == [
+            "protein: 0 g per recipe (trace, or rounded to 0)",
+            "fiber: 0 g per recipe (verified zero)",
+            "energy: 449.5 kcal per recipe",
+        ]
+        assert answer(command, *"1:1:mcg for protein:g protein:mcg per 1:g of 1:g".split()).splitlines() == [
+            "protein: 0 g per 1 g (trace, or rounded to 0)",
+            "protein: 0.103 mcg per 1 g",
+        ]
+
+    for slip in [
+        "total 1:100g for energy:kcal",
+        "total 1:1:cup for energy:kcal",
+        "total 1:-1:g for energy:kcal",
+        "total 1:1:g for energy",
+        "total P0:1:g for energy:kcal",
+        "formula P300:1:g for energy:kcal",
+        "total 1:100:g for energy:kcal per 1:serving xx 8:serving",
+        "lookup milk",
+        "lookup 1 2",
+    ]:
+        done = run(*slip.split())
+        assert (done.returncode, done.stdout) == (1, "") and done.stderr and "Traceback" not in done.stderr, done
