@@ -1,7 +1,7 @@
 # Notes
 
 ## Open questions about the spec
-- **Is it right that a trace is sent as a measured 0 (code 02)?** Its ticket says that it "works as `zero` does", allows no new code, and doesn't say which code it gets. Code 01 would call a nutrient that's there a verified zero, against rules 3 and 6. So a trace gets 02, and so does a total of only traces, or of traces and verified zeros.
+None.
 
 ## Rules that must always hold
 1. An unknown is never counted or reported as zero. If any of my ingredients lacks a value for a nutrient, I get no total for it.
@@ -34,5 +34,6 @@
 - A quote that's never closed, and a CR with no LF after it, are each reported as a line break in a cell.
 - A file may have no ingredients, or no nutrients.
 - A file with no line break at its end is reported as cut short, whatever else is wrong with it. So is an empty file.
+- The example client joins the words after `search` into one text, with a space between each two.
 - The server exits with 2 for a bad option, and with 1 for a bad file or an address that it can't listen on.
 - Once it's listening, SIGTERM stops it within 4 seconds, and it exits with 0. A request that it can't finish in that time gets no reply.

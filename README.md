@@ -20,6 +20,8 @@ A formula lists each preparation with its yields, and then the product. `P0` is 
     $ examples/client.py 127.0.0.1:9000 formula 1:500:g 2:300:ml 4:2:serving yields 850:g then P0:200:g 3:10:g for energy:kcal
     energy: 545.994118 kcal per recipe
 
+The client ends a measured 0 with `(trace)` in a lookup, and with `(trace, or rounded to 0)` in a total. If a command doesn't follow its usage, or doesn't fit in a request, it says so on standard error and exits with 1.
+
 ## The facts file
 It's CSV in UTF-8, with a row for each ingredient, as in examples/facts.csv. It's read once, at the start. A mistake in it stops the server, which says on what line.
 

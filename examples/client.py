@@ -12,10 +12,11 @@ so on in place of an id, to use an earlier preparation.
 In the code, a number is in millionths, and a quantity is a pair of a number and a unit.
 """
 import collections
+import contextlib
+import decimal
 import io
 import socket
 import sys
-from decimal import Decimal
 
 UNITS = [None, "mcg", "mg", "g", "kg", "oz", "lb", "ml", "l", "serving", "kcal", "kJ", "IU"]
 GAPS = {1: "no value", 2: "no serving weight", 4: "no density", 8: "its unit doesn't convert"}
@@ -28,8 +29,18 @@ class Rejected(Exception):
     """Its arguments are the error's code and ids."""
 
 
+class Unsendable(Exception):
+    """Its argument says why something can't go in a request."""
+
+
 def pack_text(text):
-    return bytes([len(text.encode())]) + text.encode()
+    try:
+        encoded = text.encode()
+    except UnicodeError:
+        raise Unsendable(f"{text!r} isn't UTF-8")
+    if len(encoded) > 255:
+        raise Unsendable(f"{text!r} has more than 255 bytes")
+    return bytes([len(encoded)]) + encoded
 
 
 def pack_quantity(number, unit):
@@ -37,6 +48,8 @@ def pack_quantity(number, unit):
 
 
 def pack_many(pack_one, entries):
+    if len(entries) > 255:
+        raise Unsendable("a request can't list more than 255 of anything")
     return bytes([len(entries)]) + b"".join(pack_one(*entry) for entry in entries)
 
 
@@ -133,66 +146,121 @@ class Client:
     def ask_for_totals(self, kind, body, wanted, basis):
         body += pack_many(lambda name, unit: pack_text(name) + bytes([UNITS.index(unit)]), wanted)
         body += b"\1" + pack_quantity(*basis[0]) + pack_quantity(*basis[1]) if basis else b"\0"
+        if len(body) > 65_536:
+            raise Unsendable("the request has more than 65,536 bytes")
         reply = self.call(kind, body)
         results = reply.many(lambda: (reply.name(), reply.value(reply.basis)))
         return results, dict(reply.many(reply.named_id))
 
 
-def parse_quantity(text):
-    amount, unit = text.split(":")
-    millionths = Decimal(amount).scaleb(6)
-    if millionths != int(millionths):
-        sys.exit(f"{amount} has more than six decimal places")
-    return int(millionths), unit
+def parse_whole(text, what, most):
+    if not (text.isdecimal() and decimal.Decimal(text) <= most):  # `int` raises an error for a very long text.
+        sys.exit(f"{text!r} isn't {what}, which is a whole number from 0 to {most}")
+    return int(decimal.Decimal(text))
+
+
+def parse_id(text):
+    return parse_whole(text, "an id", 2**32 - 1)
+
+
+def parse_source(text):
+    return Prepared(parse_whole(text[1:], "a preparation's number", 255)) if text.startswith("P") else parse_id(text)
+
+
+def parse_amount(text):
+    exact = decimal.Context(traps=[decimal.Inexact, decimal.InvalidOperation])
+    with contextlib.suppress(decimal.DecimalException):
+        millionths = exact.create_decimal(text).scaleb(6, exact)
+        if 0 <= millionths < 2**64:
+            return int(exact.to_integral_exact(millionths))
+    sys.exit(f"{text!r} isn't an amount, which is from 0.000001 to 1000000000, with at most six decimal places")
+
+
+def parse_unit(text):
+    if text not in UNITS:
+        sys.exit(f"{text!r} isn't a unit. The units are {', '.join(UNITS[1:])}")
+    return text
+
+
+def split_last(word, form):
+    if ":" not in word:
+        sys.exit(f"{word!r} isn't {form}")
+    return word.rsplit(":", 1)
+
+
+def parse_quantity(word):
+    amount, unit = split_last(word, "AMOUNT:UNIT")
+    return parse_amount(amount), parse_unit(unit)
+
+
+def parse_wanted(word):
+    nutrient, unit = split_last(word, "NUTRIENT:UNIT")
+    return nutrient, parse_unit(unit)
+
+
+def parse_line(word, parse_first=parse_id):
+    if word.count(":") != 2:
+        sys.exit(f"{word!r} isn't ID:AMOUNT:UNIT")
+    first, used = word.split(":", 1)
+    return parse_first(first), parse_quantity(used)
 
 
 def parse_formula_line(word):
-    source, used = word.split(":", 1)
-    return Prepared(int(source[1:])) if source.startswith("P") else int(source), parse_quantity(used)
+    return parse_line(word, parse_source)
+
+
+def parse_some(parse_one, words):
+    if not words:
+        sys.exit(__doc__)
+    return [*map(parse_one, words)]
+
+
+def cut(words, keyword):
+    if keyword not in words:
+        sys.exit(__doc__)
+    at = words.index(keyword)
+    return words[:at], words[at + 1:]
 
 
 def parse_formula(words):
     preparations = []
     while "then" in words:
-        end = words.index("then")
-        if "yields" not in words[:end]:
-            sys.exit(__doc__)
-        at = words.index("yields")
-        preparations.append(([*map(parse_formula_line, words[:at])], [*map(parse_quantity, words[at + 1:end])]))
-        words = words[end + 1:]
-    if "yields" in words:
-        sys.exit(__doc__)
-    return preparations, [*map(parse_formula_line, words)]
+        preparation, words = cut(words, "then")
+        lines, yields = cut(preparation, "yields")
+        preparations.append((parse_some(parse_formula_line, lines), parse_some(parse_quantity, yields)))
+    return preparations, parse_some(parse_formula_line, words)
 
 
 def show_quantity(number, unit):
-    return f"{Decimal(number).scaleb(-6).normalize():f} {unit}"
+    return f"{decimal.Decimal(number).scaleb(-6).normalize():f} {unit}"
 
 
-def show_value(value, basis_of=lambda basis: show_quantity(*basis)):
+def show_value(value, measured_zero, basis_of=lambda basis: show_quantity(*basis)):
     if len(value) == 1:
         return value[0]
-    note = " (verified zero)" if value[0] == "zero" else ""
-    return f"{show_quantity(*value[1])} per {basis_of(value[2])}{note}"
+    status, (number, unit), basis = value
+    note = " (verified zero)" if status == "zero" else f" ({measured_zero})" if number == 0 else ""
+    return f"{show_quantity(number, unit)} per {basis_of(basis)}{note}"
+
+
+def show_total(result):
+    return show_value(result, "trace, or rounded to 0", lambda basis: show_quantity(*basis[0]) if basis else "recipe")
 
 
 def print_totals(client, command, words):
     basis = None
-    if words[-4:-3] == ["per"]:
+    if words[-4:-3] == ["per"] and words[-2] == "of":
         words, basis = words[:-4], (parse_quantity(words[-3]), parse_quantity(words[-1]))
     # A nutrient such as 18:2:g looks like a line, so only its place says which it is.
-    if "for" not in words:
-        sys.exit(__doc__)
-    at = words.index("for")
-    wanted = [word.rsplit(":", 1) for word in words[at + 1:]]
+    food, nutrients = cut(words, "for")
+    wanted = parse_some(parse_wanted, nutrients)
     if command == "formula":
-        results, names = client.formula(*parse_formula(words[:at]), wanted, basis)
+        results, names = client.formula(*parse_formula(food), wanted, basis)
     else:
-        lines = [(int(id), parse_quantity(used)) for id, used in (word.split(":", 1) for word in words[:at])]
-        results, names = client.total(lines, wanted, basis)
+        results, names = client.total(parse_some(parse_line, food), wanted, basis)
     for nutrient, result in results:
         if result[0] != "refused":
-            print(f"{nutrient}:", show_value(result, lambda b: show_quantity(*b[0]) if b else "recipe"))
+            print(f"{nutrient}:", show_total(result))
             continue
         print(f"{nutrient}: refused")
         for _line, id, gaps in result[1]:
@@ -200,16 +268,21 @@ def print_totals(client, command, words):
 
 
 def main(address, command, *words):
-    host, port = address.rsplit(":", 1)
-    client = Client(host, int(port))
+    host, port = split_last(address, "HOST:PORT")
+    try:
+        client = Client(host, parse_whole(port, "a port", 65_535))
+    except (OSError, UnicodeError) as error:
+        sys.exit(f"can't connect to {address!r}: {error}")
     if command == "search":
         count, matches = client.search(" ".join(words))
         print(*(f"{id} {name}" for id, name in matches), f"({len(matches)} of {count})", sep="\n")
     elif command == "lookup":
-        name, serving, density, facts = client.lookup(int(words[0]))
+        if len(words) > 1:
+            sys.exit(__doc__)
+        name, serving, density, facts = client.lookup(parse_id(words[0]))
         print(name)
         for label, fact in [("serving weight", serving), ("density", density), *facts]:
-            print(f"  {label}: {show_value(fact)}")
+            print(f"  {label}: {show_value(fact, 'trace')}")
     else:
         print_totals(client, command, list(words))
 
@@ -219,5 +292,7 @@ if __name__ == "__main__":
         sys.exit(__doc__)
     try:
         main(*sys.argv[1:])
+    except Unsendable as error:
+        sys.exit(str(error))
     except Rejected as error:
         sys.exit("rejected with code {}, ids {}".format(*error.args))
