@@ -968,3 +968,18 @@ test "a line break in a heading, or at the end of a figure, is a mistake" with s
   (cell, broken, at) = each(("sodium (mg)", "\"sod\nium (mg)\"", 1), ("72", "\"72\n\"", 5))
   expect complaint_about(example_text().replace(cell, broken)).contains("line {at}:")
 }
+
+test "a file in UTF-16 is called that, and not cut short" with scenarios {
+  little_endian = hex("fffe") + example_file.flat_map(byte => concat([[byte, 0]]))
+  big_endian = hex("feff") + example_file.flat_map(byte => concat([[0, byte]]))
+  complaint = complaint_about(each(little_endian, big_endian))
+  expect complaint.contains("looks like UTF-16") and complaint.contains("saved as UTF-8")
+  expect not complaint.contains("cut short")
+}
+
+test "a file in UTF-8 may begin with a byte-order mark" with scenarios {
+  with_file(concat([hex("efbbbf"), example_file]), () => {
+    expect send("a", total([line(flour, 100, g)], [want("energy", kcal)]))
+      == totals([energy(364_000_000)])
+  })
+}
