@@ -54,6 +54,10 @@ pub fn decode(bytes: [u8]) -> Str {
   claim succeeds == (is_utf8(bytes) and bytes.last() == '\n')
   claim if succeeds { result.bytes == bytes }
 
+  // The operator gets the advice that fits the file, and never a guess at its encoding.
+  spec is_utf16 = bytes is [0xff, 0xfe, ..] | [0xfe, 0xff, ..]
+  claim (fails CutShort) == (not is_utf16 and bytes.last() != '\n')
+
   // This comes first, since a cut may also split a character.
   if not bytes.ends_with("\n") { fail CutShort { last_line: line_after(bytes) } }
   bytes.utf8() else {
