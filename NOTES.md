@@ -33,7 +33,7 @@ None.
 - The limit of 255 bytes on a nutrient's name applies once its spaces are plain. A mistake quotes the heading as it was written.
 - A quote that's never closed, and a CR with no LF after it, are each reported as a line break in a cell.
 - A file may have no ingredients, or no nutrients.
-- A file with no line break at its end is reported as cut short, whatever else is wrong with it. So is an empty file.
+- A file with no line break at its end is reported as cut short, whatever else is wrong with it, unless it looks like UTF-16. So is an empty file.
 - The example client joins the words after `search` into one text, with a space between each two.
 - The server exits with 2 for a bad option, and with 1 for a bad file or an address that it can't listen on.
 - Once it's listening, SIGTERM stops it within 4 seconds, and it exits with 0. A request that it can't finish in that time gets no reply.

@@ -29,6 +29,8 @@ Each row is one line. A cell in quotes may have commas and doubled quotes, as in
 
 The file has to end with a line break, LF or CRLF, or else it may have been cut short, and the server won't start. A file that's cut just after a line break can't be told from a whole one, so it's served without the rows that it lost.
 
+A file that begins with the bytes FF FE or FE FF looks like UTF-16. The server says to save it as UTF-8, ahead of any other mistake. Without those bytes it doesn't guess, so UTF-16 with no byte-order mark is refused for some other mistake, such as being cut short.
+
 | Column | Holds |
 |-|-|
 | `id` | A whole number from 0 to 4294967295, different in each row |
@@ -47,12 +49,14 @@ The file has to end with a line break, LF or CRLF, or else it may have been cut 
 
 A trace adds nothing to a total, in any amount of food. It's sent as a measured 0, and never as a verified zero. Only those two spellings count, and only for a nutrient's amount. A limit such as `<0.5` is a mistake, since it may be far more than a trace.
 
-A number is from 0.000001 to 1000000000, with at most six decimal places. PROTOCOL.md lists the units, whose case matters.
+A number is from 0.000001 to 1000000000, with at most six decimal places. PROTOCOL.md lists the units, whose case matters. Nothing checks whether a value or a density is plausible. Each is served as it's written, even 105 g of carbohydrate per 100 g.
 
 In a nutrient's heading, each Unicode space (category Zs), such as a no-break space, counts as one plain space. Lookups and totals use the name with plain spaces, and two headings that then have the same name are a mistake. Nothing else counts as alike: `Fat` and `fat` are two nutrients, a name in a request is matched byte for byte, and a no-break space in any other cell, such as an ingredient's name, stays as it is.
 
 ## What's proved
 The proofs run from the file's bytes and a request's bytes to the reply's bytes. They take Stet's own libraries, such as those for CSV, Unicode, decimals and sockets, as given. They say what an answer is, and not how soon it comes. They don't rule out a panic, or that a connection is ended for using too much memory or time.
+
+**A file is said to look like UTF-16** exactly when it begins with FF FE or FE FF. Any other is called cut short exactly when it doesn't end with a line break (`facts_file.decode`).
 
 **The facts file,** if it's accepted (`facts_file.decode`, `facts_file.parse`):
 - The server reads one file, once, and doesn't listen unless it ends with a line break (`main`).

@@ -28,6 +28,12 @@ pub Mistake is Shown {
   fn text(self) -> LogLine { "line {@line}, column {@column}: {@problem.advice}" }
 }
 
+pub data LooksLikeUtf16 {}
+
+pub LooksLikeUtf16 is Shown {
+  fn text(self) -> LogLine { "the file looks like UTF-16, and must be saved as UTF-8" }
+}
+
 pub data CutShort { last_line: Int }
 
 pub CutShort is Shown {
@@ -56,9 +62,12 @@ pub fn decode(bytes: [u8]) -> Str {
 
   // The operator gets the advice that fits the file, and never a guess at its encoding.
   spec is_utf16 = bytes is [0xff, 0xfe, ..] | [0xfe, 0xff, ..]
+  claim (fails LooksLikeUtf16) == is_utf16
   claim (fails CutShort) == (not is_utf16 and bytes.last() != '\n')
 
-  // This comes first, since a cut may also split a character.
+  if bytes.be16(0) is some(0xfffe | 0xfeff) { fail LooksLikeUtf16 {} }
+
+  // This comes before the check for UTF-8, since a cut may also split a character.
   if not bytes.ends_with("\n") { fail CutShort { last_line: line_after(bytes) } }
   bytes.utf8() else {
     at = bytes.find_invalid_utf8() else panic("the bytes aren't UTF-8")
