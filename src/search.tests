@@ -22,3 +22,13 @@ test "pages list every match once" {
   expect pages.all(page => page.count == 250)
   expect pages.flat_map(page => page.ids()) == List.filled_by(250, i => u32(2 * i))
 }
+
+test "a match doesn't leave out an accent of its last letter, or the dot of İ" {
+  known = catalog_of(["Salt", "TAHİN", "TAHİN (tahini)", "\u{1eb8}\u{300}wà", "दूध"])
+  expect find(known, each("tahi", "TAHI", "tahin"), 0)
+    == Page { count: 1, matches: [Match { id: 2, name: "TAHİN (tahini)" }] }
+  expect find(known, each("tah", "tahİ"), 0).ids() == [1, 2]
+  expect find(known, "\u{1eb9}", 0) == Page { count: 0, matches: [] }
+  expect find(known, "\u{1eb9}\u{300}", 0).ids() == [3]
+  expect find(known, "द", 0).ids() == [4]
+}
