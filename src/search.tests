@@ -32,3 +32,49 @@ test "a match doesn't leave out an accent of its last letter, or the dot of İ" 
   expect find(known, "\u{1eb9}\u{300}", 0).ids() == [3]
   expect find(known, "द", 0).ids() == [4]
 }
+
+// Each is spelled one way for a name, and another for a search. No two are alike.
+table Letter      | in_name: Str      | typed: Str {
+  i               | "I"               | "i"
+  dotted_i        | "İ"               | "i\u{307}"
+  e               | "e"               | "E"
+  e_acute         | "E\u{301}"        | "é"
+  e_dot           | "\u{1eb8}"        | "e\u{323}"
+  e_dot_grave     | "\u{1eb8}\u{300}" | "è\u{323}"
+  e_last_accent   | "E\u{36f}"        | "e\u{36f}"
+  alpha           | "Α"               | "α"
+  alpha_subscript | "\u{1fb3}"        | "α\u{345}"
+  da              | "द"               | "द"
+  vowel_sign      | "\u{942}"         | "\u{942}"
+  da_sign_acute   | "द\u{942}\u{301}" | "द\u{942}\u{301}"
+}
+
+fn words_of(size: Int) -> List<List<Letter>> {
+  if size == 0 { return [[]] }
+  words_of(size - 1).flat_map(start => Letter.all.map(last => start + [last]))
+}
+
+test "a name matches exactly when it has the text's letters in a row, each with just its accents" {
+  names = words_of(3)
+  known = catalog_of(names.map(name => name.map(letter => letter.in_name).join("")))
+  for text in words_of(each(0, 1, 2)) {
+    expected = known.ingredients.keys().filter(id => {
+      [0, 1, 2].any(at => names[id][at..].first_items(text.size) == text)
+    })
+
+    page = find(known, text.map(letter => letter.typed).join(""), 0)
+    expect (text, page.count) == (text, expected.size)
+    expect page.ids() == expected.first_items(100)
+  }
+}
+
+test "an iota that's a letter of its own isn't an accent, even beside one that is" {
+  known = catalog_of(["ελαιόλαδο", "ᾠδαί", "ᾠδαι", "ᾴδω"])
+  expect find(known, "ελα", 0).ids() == [0]
+  expect find(known, "δα", 0).ids() == [1, 2]
+  expect find(known, each("ὠ", "ά"), 0).count == 0
+}
+
+test "an empty text matches a name that's only an accent" {
+  expect find(catalog_of(["\u{301}"]), "", 0).ids() == [0]
+}
