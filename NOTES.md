@@ -22,6 +22,7 @@ None.
 16. A trace is never called a verified zero, in a lookup or in a total, since the nutrient is there.
 17. A limit such as `<0.5` in my file is a mistake, and never a trace, since it may be far more than one.
 18. An ingredient's figures all come from the one line of my file that has its id.
+19. In a search, an accent counts on the last letter as it does on any other.
 
 ## Other rules
 - A request with several mistakes gets the error for the first one in its bytes, unless its body is too long. Ids are looked up only once the rest is valid.
@@ -29,6 +30,7 @@ None.
 - However often its preparations are reused, the heaviest formula takes a few seconds at most.
 - A request that's still incomplete when its connection closes or times out gets no reply.
 - In a search, accents count, so `creme` doesn't find `Crème`. The Turkish İ and ı don't match i and I.
+- The Greek iota subscript (U+0345) is an accent, so `α` doesn't find `ᾳ`. But `αι` does, since both are `ΑΙ` in capitals.
 - Two ingredients may have the same name. Two nutrients may not.
 - The limit of 255 bytes on a nutrient's name applies once its spaces are plain. A mistake quotes the heading as it was written.
 - A quote that's never closed, and a CR with no LF after it, are each reported as a line break in a cell.

@@ -115,7 +115,7 @@ The results are those of one flat recipe of the exactly scaled ingredients. Only
     request, kind 03:  u32 skip, u8 size, that many bytes of UTF-8
     reply, kind 83:    u32 matches, u8 count, count × (id, name)
 
-An ingredient matches if its name contains the text, ignoring case and any spaces at the text's ends. An empty text matches them all. The reply says how many match, and lists up to 100 in the file's order, after leaving out the first `skip`.
+An ingredient matches if its name contains the text, ignoring case and any spaces at the text's ends. An empty text matches them all. Accents count, so a match may not leave out an accent (U+0300 to U+036F) of its last letter, and the dot of İ is one. It may leave out other marks, such as a Thai or Hindi vowel sign. The reply says how many match, and lists up to 100 in the file's order, after leaving out the first `skip`.
 
 ## Errors
     reply, kind FF:    u8 code, u8 count, count × id
