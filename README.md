@@ -91,7 +91,7 @@ The proofs run from the file's bytes and a request's bytes to the reply's bytes.
 
 ## What's only tested
 - **The tables and limits that the claims share with the code:** each unit's size, kind, code and symbol, the errors' codes, and the limits on a number that's read and on a name. So a wrong size for an ounce would give wrong totals, and pass the proofs.
-- **That a valid file is accepted.** It's proved that a valid serving weight, density or nutrient's cell is never refused. The rest is tested, such as headings with any kind of space, and what's said about a mistake.
+- **That a valid file is accepted.** It's proved that a valid serving weight, density or nutrient's cell is never refused. The rest is tested, such as headings with any kind of space, and what's said about a mistake, including the line that's named for a stray quote.
 - **Which error an invalid request gets,** and the replies for a frame that's too long and a server that's too busy.
 - **That an id which isn't in the file is listed just once,** and in the order sent.
 - **How long a formula takes.** The heaviest that we could build takes about half a second. Requests take turns, so 500 of those at once take minutes, and hold about 200 MB. They all get their answers (slow/swamped_answers.py, which is run by hand).

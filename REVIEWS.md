@@ -1,4 +1,5 @@
 # Reviews
+The owner has settled all nine questions below. The bug in search is fixed, and so are 1, 4 and 8. For 2, the example client now marks a trace, and for 7, README.md says that nothing checks a figure. The rest get no change.
 
 ## 2027-01-06, at e58a77d
 **No bug found.**
