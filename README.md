@@ -20,7 +20,7 @@ A formula lists each preparation with its yields, and then the product. `P0` is 
     $ examples/client.py 127.0.0.1:9000 formula 1:500:g 2:300:ml 4:2:serving yields 850:g then P0:200:g 3:10:g for energy:kcal
     energy: 545.994118 kcal per recipe
 
-The client ends a measured 0 with `(trace)` in a lookup, and with `(trace, or rounded to 0)` in a total. If a command doesn't follow its usage, or doesn't fit in a request, it says so on standard error and exits with 1.
+The client joins the words after `search` into one text, with a space between each two. It ends a measured 0 with `(trace)` in a lookup, and with `(trace, or rounded to 0)` in a total. If a command doesn't follow its usage, or doesn't fit in a request, it says so on standard error and exits with 1.
 
 ## The facts file
 It's CSV in UTF-8, with a row for each ingredient, as in examples/facts.csv. It's read once, at the start. A mistake in it stops the server, which says on what line.
@@ -34,7 +34,7 @@ A file that begins with the bytes FF FE or FE FF looks like UTF-16. The server s
 | Column | Holds |
 |-|-|
 | `id` | A whole number from 0 to 4294967295, different in each row |
-| `name` | 1 to 255 bytes |
+| `name` | 1 to 255 bytes. Two ingredients may have the same name. |
 | `basis` | The amount of food that the row's values describe, such as `100 g`, `100 ml` or `1 serving` |
 | `serving_g`, `density_g_per_ml` | What a serving and a milliliter weigh. Blank or `unknown` if that isn't known. |
 | Any other, up to 1,000 | A nutrient, headed by its name and unit, such as `sodium (mg)` |
