@@ -1,3 +1,5 @@
+import ./test_helpers { quantity }
+
 const nothing_known = Weights { serving: none, density: none }
 const serving_only = Weights { serving: 30_000_000, density: none }
 const density_only = Weights { serving: none, density: 1_500_000 }
@@ -8,8 +10,6 @@ fn times(used: Str, basis: Str, weights: Weights) -> Int? {
   exact = try ratio(quantity(used), quantity(basis), weights)
   some(exact.times(Fraction(1_000_000, 1)).rounded(units.max_millionths) else panic("too large"))
 }
-
-fn quantity(text: Str) -> Quantity { units.parse_quantity(text) else panic("not a quantity") }
 
 test "units of one dimension convert with no serving weight or density" {
   expect times("1 lb", "1 oz", nothing_known) == 16_000_000

@@ -1,6 +1,5 @@
 import ./fraction { Fraction }
-
-fn quantity(text: Str) -> Quantity { units.parse_quantity(text) else panic("not a quantity") }
+import ./test_helpers { quantity }
 
 fn ingredient(id: u32, used: Str) -> Line { :ingredient(recipes.Line { id, used: quantity(used) }) }
 

@@ -1,4 +1,5 @@
 import ./facts_file
+import ./test_helpers { quantity }
 import ./totals { Culprit, Gaps }
 
 // No two figures are the same, so a line that was given another's would change the total.
@@ -11,10 +12,7 @@ const pantry = """
 
 fn total_of(recipe: [(IngredientId, Str)], nutrient: Str) -> Total {
   known = facts_file.parse(pantry)
-  lines = recipe.map(((id, used)) => {
-    Line { id, used: units.parse_quantity(used) else panic("not a quantity") }
-  })
-
+  lines = recipe.map(((id, used)) => Line { id, used: quantity(used) })
   whole = Recipe(lines)
   total(known, resolve(known, whole.lines), whole.batches, nutrient, :gram, :whole_recipe)
 }

@@ -1,6 +1,6 @@
-const no_weights = Weights { serving: none, density: none }
+import ./test_helpers { quantity }
 
-fn quantity(text: Str) -> Quantity { units.parse_quantity(text) else panic("not a quantity") }
+const no_weights = Weights { serving: none, density: none }
 
 fn measured(used: Str, amount: Str, unit: NutrientUnit, per: Str) -> Part {
   millionths = units.parse_number(amount) else panic("not a number")
