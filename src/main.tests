@@ -1,9 +1,13 @@
-// These tests run the real main on a simulated network and clock. Their records are written out by
-// hand from PROTOCOL.md, and use none of the server's encoders.
-import codec
+// These tests run the real main on a simulated network and clock.
 import tasks
 import server/listener
 import server/scenarios { checkpoint, close, send_sigterm, start, wait, write_bytes }
+import ./scenes/records {
+  counted, culprit, error, formula, formula_totals, frame, g, hex, id, ingredient, kcal, kg, lb,
+  line, liter, lookup, mcg, measured, mg, ml, name, named, no_density, no_serving_weight, no_value,
+  number, portion, preparation, prepared, quantity, refused, search, serving, too_large, total,
+  totals, unknown, unknown_weight, want, weight, wrong_unit, zero,
+}
 
 const pantry = """
   id,name,basis,serving_g,density_g_per_ml,energy (kcal),sodium (mg),fiber (g)
@@ -24,93 +28,6 @@ fn with_file(file: [u8], scenario: fn()) {
   scenarios.run(main, settings: arguments, files: [("facts.csv", file)], scenario)
 }
 
-fn hex(digits: Str) -> List<u8> {
-  codec.from_hex(digits.replace(" ", "")) else panic("not hex")
-}
-
-fn name(text: Str) -> List<u8> { concat([[u8(text.size)], text]) }
-
-fn frame(kind: u8, fields: [List<u8>]) -> List<u8> {
-  body = fields.flat_map(field => field)
-  concat([[0xf1, kind], u32(body.size).be_bytes(), body])
-}
-
-fn id(value: u32) -> List<u8> { copy value.be_bytes()[..] }
-
-fn number(millionths: u64) -> List<u8> { copy millionths.be_bytes()[..] }
-
-// The units' codes.
-const mcg: u8 = 1
-const mg: u8 = 2
-const g: u8 = 3
-const kg: u8 = 4
-const lb: u8 = 6
-const ml: u8 = 7
-const liter: u8 = 8
-const serving: u8 = 9
-const kcal: u8 = 10
-
-fn quantity(whole: u64, unit: u8) -> List<u8> { concat([number(whole * 1_000_000), [unit]]) }
-
-fn measured(millionths: u64, unit: u8, basis: [u8]) -> List<u8> {
-  concat([[2], number(millionths), [unit], basis])
-}
-
-fn zero(unit: u8, basis: [u8]) -> List<u8> { concat([[1], number(0), [unit], basis]) }
-
-const unknown: List<u8> = [0]
-
-fn lookup(ingredient: u32) -> List<u8> { frame(1, [id(ingredient)]) }
-
-fn search(text: Str, skip: u32) -> List<u8> { frame(3, [copy skip.be_bytes()[..], name(text)]) }
-
-fn counted(records: [List<u8>]) -> List<u8> {
-  concat([[u8(records.size)], records.flat_map(record => record)])
-}
-
-fn line(ingredient: u32, whole: u64, unit: u8) -> List<u8> {
-  id(ingredient) + quantity(whole, unit)
-}
-
-fn want(nutrient: Str, unit: u8) -> List<u8> { concat([name(nutrient), [unit]]) }
-
-const whole_recipe: List<u8> = [0]
-
-fn portion(size: [u8], of: [u8]) -> List<u8> { concat([[1], size, of]) }
-
-fn total(lines: [List<u8>], wanted: [List<u8>], basis: [u8] = whole_recipe) -> List<u8> {
-  frame(2, [counted(lines), counted(wanted), copy basis])
-}
-
-fn totals(results: [List<u8>], blamed: [List<u8>] = []) -> List<u8> {
-  frame(0x82, [counted(results), counted(blamed)])
-}
-
-fn ingredient(id: u32, whole: u64, unit: u8) -> List<u8> { concat([[0], line(id, whole, unit)]) }
-
-fn prepared(number: u8, whole: u64, unit: u8) -> List<u8> {
-  concat([[1, number], quantity(whole, unit)])
-}
-
-fn preparation(lines: [List<u8>], yields: [List<u8>]) -> List<u8> {
-  counted(lines) + counted(yields)
-}
-
-fn formula(
-  preparations: [List<u8>],
-  product: [List<u8>],
-  wanted: [List<u8>] = [want("energy", kcal)],
-  basis: [u8] = whole_recipe,
-) -> List<u8> {
-  frame(4, [counted(preparations), counted(product), counted(wanted), copy basis])
-}
-
-fn formula_totals(results: [List<u8>], blamed: [List<u8>] = []) -> List<u8> {
-  frame(0x84, [counted(results), counted(blamed)])
-}
-
-fn error(code: u8) -> List<u8> { frame(0xff, [[code, 0]]) }
-
 // Sends bytes on the named connection, which stays open, and returns what arrives within a second.
 fn send(connection: Str, bytes: [u8]) -> List<u8> { write_bytes(connection, bytes, 1s).bytes() }
 
@@ -118,23 +35,23 @@ test "a lookup gives each value with its unit and basis, and an unknown with no 
     with scenarios {
   with_server(() => {
     expect send("a", hex("f1 01 00000004 00000002")) == frame(0x81, [
-      id(2) + name("Milk"),
-      unknown + measured(1_030_000, g, quantity(1, ml)),
+      named(2, "Milk"),
+      unknown_weight + weight(1_030_000, per: ml),
       hex("0003"),
-      name("energy") + measured(64_000_000, kcal, quantity(100, ml)),
-      name("sodium") + measured(44_000, g, quantity(100, ml)),
-      name("fiber") + zero(g, quantity(100, ml)),
+      measured("energy", 64_000_000, kcal, quantity(100, ml)),
+      measured("sodium", 44_000, g, quantity(100, ml)),
+      zero("fiber", g, quantity(100, ml)),
     ])
     expect send("a", lookup(4)) == frame(0x81, [
-      id(4) + name("Stock cube"),
-      unknown + unknown,
+      named(4, "Stock cube"),
+      unknown_weight + unknown_weight,
       hex("0003"),
-      name("energy") + measured(10_000_000, kcal, quantity(1, serving)),
-      name("sodium") + measured(900_000_000, mg, quantity(1, serving)),
-      name("fiber") + unknown,
+      measured("energy", 10_000_000, kcal, quantity(1, serving)),
+      measured("sodium", 900_000_000, mg, quantity(1, serving)),
+      unknown("fiber"),
     ])
     expect send("a", lookup(1))
-      .contains(name("Flour") + measured(30_000_000, g, quantity(1, serving)) + unknown)
+      .contains(name("Flour") + weight(30_000_000, per: serving) + unknown_weight)
   })
 }
 
@@ -147,9 +64,9 @@ test "a lookup names an id that isn't known" with scenarios {
 test "a search gives the number of matches, and their ids and names" with scenarios {
   with_server(() => {
     expect send("a", search("r", skip: 0))
-      == frame(0x83, [hex("00000002 02"), id(1) + name("Flour"), id(3) + name("Sugar")])
+      == frame(0x83, [hex("00000002 02"), named(1, "Flour"), named(3, "Sugar")])
     expect send("a", search("", skip: 3))
-      == frame(0x83, [hex("00000004 01"), id(4) + name("Stock cube")])
+      == frame(0x83, [hex("00000004 01"), named(4, "Stock cube")])
     expect send("a", search("egg", skip: 0xffff_ffff)) == frame(0x83, [hex("00000000 00")])
   })
 }
@@ -159,12 +76,11 @@ test "a recipe is totaled in the units that were asked for" with scenarios {
     lines = [line(1, 2, serving), line(2, 206, g), line(3, 50, g)]
     expect send("a", total(lines, [want("energy", kcal), want("sodium", mg), want("fiber", g)]))
       == totals([
-        name("energy") + measured(539_900_000, kcal, whole_recipe),  // 218.4 + 128 + 193.5
-        name("sodium") + measured(89_200_000, mg, whole_recipe),     // 1.2 + 88 + 0
-        name("fiber") + measured(1_620_000, g, whole_recipe),        // 1.62 + 0 + 0
+        measured("energy", 539_900_000, kcal),  // 218.4 + 128 + 193.5
+        measured("sodium", 89_200_000, mg),     // 1.2 + 88 + 0
+        measured("fiber", 1_620_000, g),        // 1.62 + 0 + 0
       ])
-    expect send("a", total(lines[1..], [want("fiber", mg)]))
-      == totals([name("fiber") + zero(mg, whole_recipe)])
+    expect send("a", total(lines[1..], [want("fiber", mg)])) == totals([zero("fiber", mg)])
   })
 }
 
@@ -174,16 +90,16 @@ test "a total may be for a portion of what the recipe makes" with scenarios {
     wanted = [want("energy", kcal)]
     per_serving = portion(quantity(1, serving), of: quantity(12, serving))
     expect send("a", total(lines, wanted, per_serving))
-      == totals([name("energy") + measured(151_666_667, kcal, per_serving)])
+      == totals([measured("energy", 151_666_667, kcal, per_serving)])
 
     per_100_g = portion(quantity(100, g), of: quantity(800, g))
     expect send("a", total(lines, wanted, per_100_g))
-      == totals([name("energy") + measured(227_500_000, kcal, per_100_g)])
+      == totals([measured("energy", 227_500_000, kcal, per_100_g)])
 
     expect send("a", total(lines, wanted, portion(quantity(100, g), of: quantity(12, serving))))
-      == error(9)
+      == error(:unconvertible)
     expect send("a", total(lines, wanted, portion(quantity(100, g), of: quantity(0, g))))
-      == error(7)
+      == error(:bad_number)
   })
 }
 
@@ -193,10 +109,10 @@ test "an unknown refuses its own nutrient's total, and its ingredient is named o
     lines = [line(4, 1, serving), line(1, 100, g), line(4, 2, serving)]
     expect send("a", total(lines, [want("fiber", g), want("sodium", g)])) == totals(
       [
-        name("fiber") + hex("03 02  00 00000004 01  02 00000004 01"),
-        name("sodium") + measured(2_702_000, g, whole_recipe),
+        refused("fiber", [culprit(0, 4, no_value), culprit(2, 4, no_value)]),
+        measured("sodium", 2_702_000, g),
       ],
-      [id(4) + name("Stock cube")],
+      [named(4, "Stock cube")],
     )
   })
 }
@@ -206,10 +122,10 @@ test "a reply names the ingredients behind all its refusals, and no others" with
     lines = [line(3, 1, g), line(4, 1, serving), line(1, 1, ml)]
     expect send("a", total(lines, [want("energy", kcal), want("fiber", g)])) == totals(
       [
-        name("energy") + hex("03 01  02 00000001 04"),
-        name("fiber") + hex("03 02  01 00000004 01  02 00000001 04"),
+        refused("energy", [culprit(2, 1, no_density)]),
+        refused("fiber", [culprit(1, 4, no_value), culprit(2, 1, no_density)]),
       ],
-      [id(1) + name("Flour"), id(4) + name("Stock cube")],
+      [named(1, "Flour"), named(4, "Stock cube")],
     )
   })
 }
@@ -217,8 +133,8 @@ test "a reply names the ingredients behind all its refusals, and no others" with
 test "a nutrient that isn't in the file is unknown in every ingredient" with scenarios {
   with_server(() => {
     expect send("a", total([line(3, 1, g), line(1, 1, g)], [want("iron", mg)])) == totals(
-      [name("iron") + hex("03 02  00 00000003 01  01 00000001 01")],
-      [id(3) + name("Sugar"), id(1) + name("Flour")],
+      [refused("iron", [culprit(0, 3, no_value), culprit(1, 1, no_value)])],
+      [named(3, "Sugar"), named(1, "Flour")],
     )
   })
 }
@@ -227,13 +143,21 @@ test "a conversion that can't be made is refused, with the reason" with scenario
   with_server(() => {
     lines = [line(2, 1, serving), line(1, 1, ml), line(4, 1, ml), line(3, 1, g)]
     expect send("a", total(lines, [want("energy", kcal)])) == totals(
-      [name("energy") + hex("03 03  00 00000002 02  01 00000001 04  02 00000004 06")],
-      [id(2) + name("Milk"), id(1) + name("Flour"), id(4) + name("Stock cube")],
+      [
+        refused("energy", [
+          culprit(0, 2, no_serving_weight),
+          culprit(1, 1, no_density),
+          culprit(2, 4, no_serving_weight | no_density),
+        ]),
+      ],
+      [named(2, "Milk"), named(1, "Flour"), named(4, "Stock cube")],
     )
     expect send("a", total([line(3, 1, g)], [want("energy", g)]))
-      == totals([name("energy") + hex("03 01  00 00000003 08")], [id(3) + name("Sugar")])
-    expect send("a", total([line(4, 1, ml)], [want("energy", g)]))
-      == totals([name("energy") + hex("03 01  00 00000004 0e")], [id(4) + name("Stock cube")])
+      == totals([refused("energy", [culprit(0, 3, wrong_unit)])], [named(3, "Sugar")])
+    expect send("a", total([line(4, 1, ml)], [want("energy", g)])) == totals(
+      [refused("energy", [culprit(0, 4, no_serving_weight | no_density | wrong_unit)])],
+      [named(4, "Stock cube")],
+    )
   })
 }
 
@@ -245,11 +169,11 @@ test "a verified zero with no serving weight adds zero, while other values are s
     wanted = [want("protein", g), want("energy", kcal), want("fiber", g)]
     expect send("a", total([line(1, 250, g), line(5, 20, g)], wanted)) == totals(
       [
-        name("protein") + measured(25_750_000, g, whole_recipe),
-        name("energy") + hex("03 01  01 00000005 02"),
-        name("fiber") + hex("03 01  01 00000005 01"),
+        measured("protein", 25_750_000, g),
+        refused("energy", [culprit(1, 5, no_serving_weight)]),
+        refused("fiber", [culprit(1, 5, no_value)]),
       ],
-      [id(5) + name("Vanilla syrup")],
+      [named(5, "Vanilla syrup")],
     )
   })
 }
@@ -259,11 +183,11 @@ test "a verified zero with no density is refused only for its unit" with scenari
     wanted = [want("sodium", mg), want("energy", kcal), want("protein", kcal)]
     expect send("a", total([line(3, 100, ml)], wanted)) == totals(
       [
-        name("sodium") + zero(mg, whole_recipe),
-        name("energy") + hex("03 01  00 00000003 04"),
-        name("protein") + hex("03 01  00 00000003 08"),
+        zero("sodium", mg),
+        refused("energy", [culprit(0, 3, no_density)]),
+        refused("protein", [culprit(0, 3, wrong_unit)]),
       ],
-      [id(3) + name("White sugar")],
+      [named(3, "White sugar")],
     )
   })
 }
@@ -272,7 +196,7 @@ test "a refusal doesn't name the ingredients whose values are verified zeros" wi
   with_file(example_file, () => {
     lines = [line(3, 100, ml), line(2, 1, serving), line(5, 20, ml)]
     expect send("a", total(lines, [want("protein", g)]))
-      == totals([name("protein") + hex("03 01  01 00000002 02")], [id(2) + name("Whole milk")])
+      == totals([refused("protein", [culprit(1, 2, no_serving_weight)])], [named(2, "Whole milk")])
   })
 }
 
@@ -281,22 +205,21 @@ test "verified zeros that can't be weighed add nothing to a portion" with scenar
     lines = [line(3, 100, ml), line(2, 1, serving), line(1, 100, g)]
     per_serving = portion(quantity(1, serving), of: quantity(4, serving))
     expect send("a", total(lines, [want("fiber", g)], per_serving))
-      == totals([name("fiber") + measured(675_000, g, per_serving)])
+      == totals([measured("fiber", 675_000, g, per_serving)])
   })
 }
 
 test "a total that's too large has no number" with scenarios {
   with_server(() => {
     expect send("a", total([line(4, 1_000_000_000, serving)], [want("energy", kcal)]))
-      == totals([name("energy") + hex("04")])
+      == totals([too_large("energy")])
   })
 }
 
 test "a recipe with ids that aren't known gets no totals" with scenarios {
   with_server(() => {
     lines = [line(9, 1, g), line(1, 1, g), line(8, 1, g), line(9, 1, g)]
-    expect send("a", total(lines, [want("energy", kcal)]))
-      == frame(0xff, [hex("05 02"), id(9), id(8)])
+    expect send("a", total(lines, [want("energy", kcal)])) == error(:no_such_ingredient, [9, 8])
   })
 }
 
@@ -305,36 +228,38 @@ test "a recipe's units, numbers and counts are checked" with scenarios {
     lines = [line(1, 1, g)]
     wanted = [want("fiber", g)]
     for unit in [0, kcal, 13] {
-      expect send("a", total([line(1, 1, unit)], wanted)) == error(6)
+      expect send("a", total([line(1, 1, unit)], wanted)) == error(:bad_unit)
     }
 
     for unit in [0, ml, serving] {
-      expect send("a", total(lines, [want("fiber", unit)])) == error(6)
+      expect send("a", total(lines, [want("fiber", unit)])) == error(:bad_unit)
     }
 
     for amount in [u64(0), 1_000_000_000_000_001, 0xffff_ffff_ffff_ffff] {
-      expect send("a", total([concat([id(1), number(amount), [g]])], wanted)) == error(7)
+      expect send("a", total([concat([id(1), number(amount), [g]])], wanted)) == error(:bad_number)
     }
 
-    expect send("a", total([], wanted)) == error(8)
-    expect send("a", total(lines, [])) == error(8)
-    expect send("a", total(lines, [want("", g)])) == error(2)
-    expect send("a", total(lines, [hex("01 ff 03")])) == error(2)
-    expect send("a", total(lines, wanted, basis: [2])) == error(2)
+    expect send("a", total([], wanted)) == error(:empty)
+    expect send("a", total(lines, [])) == error(:empty)
+    expect send("a", total(lines, [want("", g)])) == error(:malformed)
+    expect send("a", total(lines, [hex("01 ff 03")])) == error(:malformed)
+    expect send("a", total(lines, wanted, basis: [2])) == error(:malformed)
 
     body = total(lines, wanted)[6..]
-    for size in 0..body.size { expect send("a", frame(2, [copy body[..size]])) == error(2) }
+    for size in 0..body.size {
+      expect send("a", frame(2, [copy body[..size]])) == error(:malformed)
+    }
   })
 }
 
 test "a recipe with several mistakes gets the error for the first, and its ids come last"
     with scenarios {
   with_server(() => {
-    expect send("a", total([line(9, 0, kcal)], [], basis: [2])) == error(7)
-    expect send("a", total([line(9, 1, kcal)], [], basis: [2])) == error(6)
-    expect send("a", total([line(9, 1, g)], [], basis: [2])) == error(8)
-    expect send("a", total([line(9, 1, g)], [want("fiber", ml)], basis: [2])) == error(6)
-    expect send("a", total([line(9, 1, g)], [want("fiber", g)], basis: [2])) == error(2)
+    expect send("a", total([line(9, 0, kcal)], [], basis: [2])) == error(:bad_number)
+    expect send("a", total([line(9, 1, kcal)], [], basis: [2])) == error(:bad_unit)
+    expect send("a", total([line(9, 1, g)], [], basis: [2])) == error(:empty)
+    expect send("a", total([line(9, 1, g)], [want("fiber", ml)], basis: [2])) == error(:bad_unit)
+    expect send("a", total([line(9, 1, g)], [want("fiber", g)], basis: [2])) == error(:malformed)
   })
 }
 
@@ -344,8 +269,6 @@ const milk: u32 = 2
 const sugar: u32 = 3
 const egg: u32 = 4
 const syrup: u32 = 5
-
-fn energy(millionths: u64) -> List<u8> { name("energy") + measured(millionths, kcal, whole_recipe) }
 
 fn batter() -> List<List<u8>> {
   [ingredient(flour, 500, g), ingredient(milk, 300, ml), ingredient(egg, 2, serving)]
@@ -358,10 +281,8 @@ test "a formula adds its share of a preparation's batch" with scenarios {
       [prepared(0, 200, g), ingredient(sugar, 10, g)],
       [want("energy", kcal), want("protein", g)],
     )
-    expect send("a", request) == formula_totals([
-      energy(545_994_118),
-      name("protein") + measured(17_411_765, g, whole_recipe),
-    ])
+    expect send("a", request)
+      == formula_totals([measured("energy", 545_994_118, kcal), measured("protein", 17_411_765, g)])
   })
 }
 
@@ -397,9 +318,9 @@ test "a formula's totals are those of one flat recipe of the scaled ingredients"
   with_file(example_file, () => {
     wanted = [want("energy", kcal), want("protein", g), want("fiber", g)]
     results = [
-      name("energy") + measured(224_495_833, kcal, per_slice()),
-      name("protein") + measured(7_257_500, g, per_slice()),
-      name("fiber") + measured(1_012_500, g, per_slice()),
+      measured("energy", 224_495_833, kcal, per_slice()),
+      measured("protein", 7_257_500, g, per_slice()),
+      measured("fiber", 1_012_500, g, per_slice()),
     ]
     expect send("a", tart(wanted)) == formula_totals(results)
 
@@ -420,11 +341,11 @@ test "a formula's refusal lists the ingredient's line once, at any depth" with s
     (request, at) = each((tart(wanted, in_custard: extra), 3), (tart(wanted, in_tart: extra), 7))
     expect send("a", request) == formula_totals(
       [
-        name("protein") + measured(7_257_500, g, per_slice()),
-        name("energy") + hex("03 01  0{at} 00000005 02"),
-        name("fiber") + hex("03 01  0{at} 00000005 01"),
+        measured("protein", 7_257_500, g, per_slice()),
+        refused("energy", [culprit(u8(at), 5, no_serving_weight)]),
+        refused("fiber", [culprit(u8(at), 5, no_value)]),
       ],
-      [id(syrup) + name("Vanilla syrup")],
+      [named(syrup, "Vanilla syrup")],
     )
   })
 }
@@ -435,13 +356,13 @@ test "only a formula's final total is rounded, or can be too large" with scenari
       only => preparation([only], [quantity(3, g)])
     )
     expect send("a", formula(thirds, [prepared(1, 9, kg)], [want("protein", g)]))
-      == formula_totals([name("protein") + measured(103_000_000, g, whole_recipe)])
+      == formula_totals([measured("protein", 103_000_000, g)])
 
     silo = preparation([ingredient(flour, 1_000_000, kg)], [quantity(1_000_000, kg)])
     expect send("a", formula([silo], [prepared(0, 100, g)]))
-      == formula_totals([energy(364_000_000)])
+      == formula_totals([measured("energy", 364_000_000, kcal)])
     expect send("a", formula([silo], [prepared(0, 1_000_000, kg)]))
-      == formula_totals([name("energy") + hex("04")])
+      == formula_totals([too_large("energy")])
   })
 }
 
@@ -451,13 +372,13 @@ test "a preparation keeps a verified zero and a gap, and doesn't make a tiny amo
     cubes = preparation([ingredient(sugar, 100, ml)], [quantity(4, serving)])
     wanted = [want("sodium", mg), want("energy", kcal)]
     expect send("a", formula([cubes], [prepared(0, 1, serving)], wanted)) == formula_totals(
-      [name("sodium") + zero(mg, whole_recipe), name("energy") + hex("03 01  00 00000003 04")],
-      [id(sugar) + name("White sugar")],
+      [zero("sodium", mg), refused("energy", [culprit(0, 3, no_density)])],
+      [named(sugar, "White sugar")],
     )
 
     speck = preparation([ingredient(flour, 1, mcg)], [quantity(1000, kg)])
     expect send("a", formula([speck], [prepared(0, 1, g)], [want("protein", g)]))
-      == formula_totals([name("protein") + measured(0, g, whole_recipe)])
+      == formula_totals([measured("protein", 0, g)])
   })
 }
 
@@ -469,20 +390,27 @@ test "a bad formula is rejected, and the connection carries on" with scenarios {
     sweet = ingredient(sugar, 10, g)
     product = [prepared(0, 200, g), sweet]
     for (request, reply) in [
-      (formula([good], [prepared(0, 200, ml), sweet]), error(9)),
-      (formula([good], [prepared(1, 200, g), sweet]), error(10)),
-      (formula([preparation(batter() + [prepared(0, 50, g)], yields)], product), error(10)),
-      (formula([good], [sweet]), error(11)),
-      (formula([preparation(batter(), [quantity(850, g), quantity(2, lb)])], product), error(2)),
-      (formula([no_flour], product), frame(0xff, [hex("05 01"), id(9)])),
-      (formula([no_flour], [sweet]), error(11)),
-      (formula([preparation(batter(), [])], product), error(2)),
-      (formula([preparation([], yields)], product), error(8)),
-      (formula([good], []), error(8)),
-      (formula([], [concat([[2], line(sugar, 10, g)])]), error(2)),
+      (formula([good], [prepared(0, 200, ml), sweet]), error(:unconvertible)),
+      (formula([good], [prepared(1, 200, g), sweet]), error(:no_such_preparation)),
+      (
+        formula([preparation(batter() + [prepared(0, 50, g)], yields)], product),
+        error(:no_such_preparation),
+      ),
+      (formula([good], [sweet]), error(:unused_preparation)),
+      (
+        formula([preparation(batter(), [quantity(850, g), quantity(2, lb)])], product),
+        error(:malformed),
+      ),
+      (formula([no_flour], product), error(:no_such_ingredient, [9])),
+      (formula([no_flour], [sweet]), error(:unused_preparation)),
+      (formula([preparation(batter(), [])], product), error(:malformed)),
+      (formula([preparation([], yields)], product), error(:empty)),
+      (formula([good], []), error(:empty)),
+      (formula([], [concat([[2], line(sugar, 10, g)])]), error(:malformed)),
     ] {
       expect send("a", request) == reply
-      expect send("a", formula([good], product)) == formula_totals([energy(545_994_118)])
+      expect send("a", formula([good], product))
+        == formula_totals([measured("energy", 545_994_118, kcal)])
     }
   })
 }
@@ -490,7 +418,8 @@ test "a bad formula is rejected, and the connection carries on" with scenarios {
 test "a yield is needed even for a preparation whose values are all zeros" with scenarios {
   with_file(example_file, () => {
     icing = preparation([ingredient(sugar, 100, g)], [quantity(100, g)])
-    expect send("a", formula([icing], [prepared(0, 1, serving)], [want("sodium", mg)])) == error(9)
+    expect send("a", formula([icing], [prepared(0, 1, serving)], [want("sodium", mg)]))
+      == error(:unconvertible)
   })
 }
 
@@ -500,16 +429,18 @@ test "a formula with several mistakes gets the error for the first, and its ids 
     lines = [ingredient(9, 1, g), ingredient(8, 1, g)]
     yields = [quantity(1, g)]
     first = preparation(lines, yields)
-    expect send("a", frame(4, [[33]])) == error(12)
-    expect send("a", formula([preparation(lines, List.filled(4, quantity(0, g)))], [])) == error(2)
-    expect send("a", formula([first], [prepared(1, 0, g)])) == error(10)
-    expect send("a", formula([first], [prepared(0, 0, ml)])) == error(7)
-    expect send("a", formula([first], [prepared(0, 1, ml), prepared(1, 1, g)])) == error(9)
-    expect send("a", formula([first], [ingredient(flour, 0, g)])) == error(7)
-    expect send("a", formula([first], lines, wanted: [])) == error(11)
-    expect send("a", formula([first], [prepared(0, 1, g)], wanted: [])) == error(8)
+    expect send("a", frame(4, [[33]])) == error(:too_many)
+    expect send("a", formula([preparation(lines, List.filled(4, quantity(0, g)))], []))
+      == error(:malformed)
+    expect send("a", formula([first], [prepared(1, 0, g)])) == error(:no_such_preparation)
+    expect send("a", formula([first], [prepared(0, 0, ml)])) == error(:bad_number)
+    expect send("a", formula([first], [prepared(0, 1, ml), prepared(1, 1, g)]))
+      == error(:unconvertible)
+    expect send("a", formula([first], [ingredient(flour, 0, g)])) == error(:bad_number)
+    expect send("a", formula([first], lines, wanted: [])) == error(:unused_preparation)
+    expect send("a", formula([first], [prepared(0, 1, g)], wanted: [])) == error(:empty)
     expect send("a", formula([first], [ingredient(7, 1, g), prepared(0, 1, g), lines[0]]))
-      == frame(0xff, [hex("05 03"), id(9), id(8), id(7)])
+      == error(:no_such_ingredient, [9, 8, 7])
   })
 }
 
@@ -521,15 +452,16 @@ test "a formula may have 32 preparations and 255 lines, however they're reused" 
       })
 
     top = prepared(31, 100, g)
-    expect send("a", formula(chain, [top])) == formula_totals([energy(364_000_000)])
+    expect send("a", formula(chain, [top]))
+      == formula_totals([measured("energy", 364_000_000, kcal)])
     expect send("a", formula(chain, List.filled(37, top)))
-      == formula_totals([energy(13_468_000_000)])
-    expect send("a", formula(chain, List.filled(38, top))) == error(12)
-    expect send("a", formula(chain + [chain[0]], [top, prepared(32, 1, g)])) == error(12)
+      == formula_totals([measured("energy", 13_468_000_000, kcal)])
+    expect send("a", formula(chain, List.filled(38, top))) == error(:too_many)
+    expect send("a", formula(chain + [chain[0]], [top, prepared(32, 1, g)])) == error(:too_many)
 
     // The count is enough, with none of its lines.
-    expect send("a", frame(4, [counted(chain), [38]])) == error(12)
-    expect send("a", frame(4, [counted(chain), [37]])) == error(2)
+    expect send("a", frame(4, [counted(chain), [38]])) == error(:too_many)
+    expect send("a", frame(4, [counted(chain), [37]])) == error(:malformed)
   })
 }
 
@@ -548,15 +480,14 @@ fn file_with_traces(oil_protein: Str = "trace", oil_density: Str = "") -> List<u
 test "a lookup gives a trace as a measured 0, with its unit and basis" with scenarios {
   with_file(file_with_traces(), () => {
     expect send("a", lookup(oil)) == frame(0x81, [
-      id(oil) + name("Sunflower oil") + unknown + unknown,
+      named(oil, "Sunflower oil") + unknown_weight + unknown_weight,
       hex("0004"),
-      name("energy") + measured(899_000_000, kcal, quantity(100, g)),
-      name("protein") + measured(0, g, quantity(100, g)),
-      name("sodium") + measured(0, mg, quantity(100, g)),
-      name("fiber") + zero(g, quantity(100, g)),
+      measured("energy", 899_000_000, kcal, quantity(100, g)),
+      measured("protein", 0, g, quantity(100, g)),
+      measured("sodium", 0, mg, quantity(100, g)),
+      zero("fiber", g, quantity(100, g)),
     ])
-    expect send("a", lookup(lemon_juice))
-      .ends_with(name("fiber") + measured(0, mg, quantity(1, serving)))
+    expect send("a", lookup(lemon_juice)).ends_with(measured("fiber", 0, mg, quantity(1, serving)))
   })
 }
 
@@ -564,9 +495,9 @@ test "a trace adds nothing to a recipe" with scenarios {
   with_file(file_with_traces(), () => {
     wanted = [want("energy", kcal), want("protein", g), want("sodium", mg)]
     expect send("a", total([line(flour, 200, g), line(oil, 50, g)], wanted)) == totals([
-      energy(1_177_500_000),
-      name("protein") + measured(20_600_000, g, whole_recipe),
-      name("sodium") + measured(4_000_000, mg, whole_recipe),
+      measured("energy", 1_177_500_000, kcal),
+      measured("protein", 20_600_000, g),
+      measured("sodium", 4_000_000, mg),
     ])
   })
 }
@@ -575,11 +506,8 @@ test "a trace needs no density, while a measured value still does" with scenario
   with_file(file_with_traces(), () => {
     wanted = [want("protein", g), want("energy", kcal)]
     expect send("a", total([line(flour, 200, g), line(oil, 30, ml)], wanted)) == totals(
-      [
-        name("protein") + measured(20_600_000, g, whole_recipe),
-        name("energy") + hex("03 01  01 00000006 04"),
-      ],
-      [id(oil) + name("Sunflower oil")],
+      [measured("protein", 20_600_000, g), refused("energy", [culprit(1, 6, no_density)])],
+      [named(oil, "Sunflower oil")],
     )
   })
 }
@@ -588,9 +516,9 @@ test "a trace needs no serving weight, and isn't blamed beside an unknown" with 
   with_file(file_with_traces(), () => {
     lines = [line(flour, 100, g), line(lemon_juice, 20, ml), line(syrup, 1, serving)]
     expect send("a", total(lines[..2], [want("fiber", g)]))
-      == totals([name("fiber") + measured(2_700_000, g, whole_recipe)])
+      == totals([measured("fiber", 2_700_000, g)])
     expect send("a", total(lines, [want("fiber", g)]))
-      == totals([name("fiber") + hex("03 01  02 00000005 01")], [id(syrup) + name("Vanilla syrup")])
+      == totals([refused("fiber", [culprit(2, 5, no_value)])], [named(syrup, "Vanilla syrup")])
   })
 }
 
@@ -598,8 +526,8 @@ test "a trace's unit has to convert" with scenarios {
   with_file(file_with_traces(), () => {
     lines = [line(flour, 200, g), line(oil, 50, g)]
     expect send("a", total(lines, [want("protein", kcal)])) == totals(
-      [name("protein") + hex("03 02  00 00000001 08  01 00000006 08")],
-      [id(flour) + name("Wheat flour"), id(oil) + name("Sunflower oil")],
+      [refused("protein", [culprit(0, 1, wrong_unit), culprit(1, 6, wrong_unit)])],
+      [named(flour, "Wheat flour"), named(oil, "Sunflower oil")],
     )
   })
 }
@@ -613,9 +541,9 @@ test "a trace adds nothing to a formula" with scenarios {
     product = [prepared(0, 40, g), ingredient(flour, 100, g)]
     wanted = [want("protein", g), want("sodium", mg), want("fiber", g)]
     expect send("a", formula([dressing()], product, wanted)) == formula_totals([
-      name("protein") + measured(10_330_000, g, whole_recipe),
-      name("sodium") + measured(2_100_000, mg, whole_recipe),
-      name("fiber") + measured(2_700_000, g, whole_recipe),
+      measured("protein", 10_330_000, g),
+      measured("sodium", 2_100_000, mg),
+      measured("fiber", 2_700_000, g),
     ])
   })
 }
@@ -623,7 +551,7 @@ test "a trace adds nothing to a formula" with scenarios {
 test "a total of only traces and verified zeros is a measured 0" with scenarios {
   with_file(file_with_traces(), () => {
     wanted = [want("fiber", g)]
-    results = [name("fiber") + measured(0, g, whole_recipe)]
+    results = [measured("fiber", 0, g)]
     expect send("a", total([line(lemon_juice, 20, ml)], wanted)) == totals(results)
     expect send("a", total([line(oil, 50, g), line(lemon_juice, 20, ml)], wanted))
       == totals(results)
@@ -633,18 +561,18 @@ test "a total of only traces and verified zeros is a measured 0" with scenarios 
 
 test "a bad request is rejected, and the connection carries on" with scenarios {
   with_server(() => {
-    expect send("a", frame(9, [id(1)])) == error(1)
-    expect send("a", frame(1, [hex("000001")])) == error(2)
-    expect send("a", frame(1, [id(1), hex("00")])) == error(2)
+    expect send("a", frame(9, [id(1)])) == error(:unknown_kind)
+    expect send("a", frame(1, [hex("000001")])) == error(:malformed)
+    expect send("a", frame(1, [id(1), hex("00")])) == error(:malformed)
     expect send("a", lookup(1)) == send("b", lookup(1))
   })
 }
 
 test "a frame over the limit is rejected before its body arrives" with scenarios {
   with_server(() => {
-    expect send("a", frame(9, [List.filled(65_536, u8(0))])) == error(1)
+    expect send("a", frame(9, [List.filled(65_536, u8(0))])) == error(:unknown_kind)
     reply = write_bytes("a", hex("f1 01 00010001"), 1s)
-    expect reply.bytes() == error(3)
+    expect reply.bytes() == error(:too_long)
     expect reply.is_closed()
   })
 }
@@ -670,8 +598,8 @@ test "a frame that has STUN's magic number in the same place is still answered" 
   with_server(() => {
     request = frame(9, [hex("a442"), List.filled(0x2110, u8(0))])
     expect request[4..8] == hex("2112a442")
-    expect send("a", request) == error(1)
-    expect send("b", request[..7]) + send("b", request[7..]) == error(1)
+    expect send("a", request) == error(:unknown_kind)
+    expect send("b", request[..7]) + send("b", request[7..]) == error(:unknown_kind)
   })
 }
 
@@ -721,7 +649,7 @@ test "requests get the same replies wherever they are split" with scenarios {
 test "a frame that ends the connection doesn't lose or overtake the replies before it"
     with scenarios {
   with_server(() => {
-    (ending, goodbye) = each((hex("f1 01 00010001"), error(3)), (hex("47"), hex("")))
+    (ending, goodbye) = each((hex("f1 01 00010001"), error(:too_long)), (hex("47"), hex("")))
     expected = send("alone", lookup(1)) + goodbye
     stream = lookup(1) + ending
     for at in 0..stream.size {
@@ -774,7 +702,7 @@ test "a full server says that it's too busy, and goes on serving the clients tha
     expect send("b", lookup(1) + lookup(1)[..7]) == expected
 
     reply = write_bytes("c", each(lookup(1), lookup(1)[..7], hex("")), 1s)
-    expect reply.bytes() == hex("f1 ff 00000002 04 00")
+    expect reply.bytes() == error(:busy)
     expect reply.is_closed()
 
     expect send("a", lookup(1)) == expected
@@ -889,7 +817,7 @@ test "a file's lines may end with LF or CRLF" with scenarios {
   line_end = each("\n", "\r\n")
   with_file("{fixed_headings},sodium (mg){line_end}1,Salt,100 g,,,38758{line_end}", () => {
     expect send("a", total([line(1, 10, g)], [want("sodium", mg)]))
-      == totals([name("sodium") + measured(3_875_800_000, mg, whole_recipe)])
+      == totals([measured("sodium", 3_875_800_000, mg)])
   })
 }
 
@@ -900,22 +828,17 @@ test "a no-break space in a nutrient's heading is a plain one" with scenarios {
     butter_under("fat~(g),total~sugars (g)".replace("~", each("\u{a0}", "\u{202f}"))),
     () => {
       expect send("a", total([line(1, 50, g)], [want("fat", g), want("total sugars", g)]))
-        == totals([
-          name("fat") + measured(40_500_000, g, whole_recipe),
-          name("total sugars") + measured(30_000, g, whole_recipe),
-        ])
+        == totals([measured("fat", 40_500_000, g), measured("total sugars", 30_000, g)])
       expect send("a", lookup(1)) == frame(0x81, [
-        id(1) + name("Butter") + unknown + unknown,
+        named(1, "Butter") + unknown_weight + unknown_weight,
         hex("0002"),
-        name("fat") + measured(81_000_000, g, quantity(100, g)),
-        name("total sugars") + measured(60_000, g, quantity(100, g)),
+        measured("fat", 81_000_000, g, quantity(100, g)),
+        measured("total sugars", 60_000, g, quantity(100, g)),
       ])
 
       // A name in a request is matched byte for byte.
-      expect send("a", total([line(1, 50, g)], [want("total\u{a0}sugars", g)])) == totals(
-        [name("total\u{a0}sugars") + hex("03 01  00 00000001 01")],
-        [id(1) + name("Butter")],
-      )
+      expect send("a", total([line(1, 50, g)], [want("total\u{a0}sugars", g)]))
+        == totals([refused("total\u{a0}sugars", [culprit(0, 1, no_value)])], [named(1, "Butter")])
     },
   )
 }
@@ -928,10 +851,8 @@ test "headings that differ only in their kind of space are a repeated nutrient" 
 
 test "headings that differ in case are two nutrients" with scenarios {
   with_file(butter_under("fat (g),Fat (g)"), () => {
-    expect send("a", total([line(1, 100, g)], [want("fat", g), want("Fat", g)])) == totals([
-      name("fat") + measured(81_000_000, g, whole_recipe),
-      name("Fat") + measured(60_000, g, whole_recipe),
-    ])
+    expect send("a", total([line(1, 100, g)], [want("fat", g), want("Fat", g)]))
+      == totals([measured("fat", 81_000_000, g), measured("Fat", 60_000, g)])
   })
 }
 
@@ -957,10 +878,10 @@ test "a quoted name may have a comma or a doubled quote" with scenarios {
   with_file(file.replace("\n", each("\n", "\r\n")), () => {
     expect send("a", total([line(6, 100, g)], [want("energy", kcal), want("sodium", mg)]))
       == totals(
-        [energy(270_000_000), name("sodium") + hex("03 01  00 00000006 01")],
-        [id(6) + name("Pizza base, thin")],
+        [measured("energy", 270_000_000, kcal), refused("sodium", [culprit(0, 6, no_value)])],
+        [named(6, "Pizza base, thin")],
       )
-    expect send("a", lookup(8)).contains(id(8) + name(`Tortilla 12"`))
+    expect send("a", lookup(8)).contains(named(8, `Tortilla 12"`))
   })
 }
 
@@ -980,6 +901,6 @@ test "a file in UTF-16 is called that, and not cut short" with scenarios {
 test "a file in UTF-8 may begin with a byte-order mark" with scenarios {
   with_file(concat([hex("efbbbf"), example_file]), () => {
     expect send("a", total([line(flour, 100, g)], [want("energy", kcal)]))
-      == totals([energy(364_000_000)])
+      == totals([measured("energy", 364_000_000, kcal)])
   })
 }
