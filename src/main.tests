@@ -2,6 +2,9 @@
 import tasks
 import server/listener
 import server/scenarios { checkpoint, close, send_sigterm, start, wait, write_bytes }
+import ./scenes/fixtures {
+  absent, egg, flour, lemon_juice, milk, oil, pantry, stock_cube, sugar, syrup,
+}
 import ./scenes/records {
   counted, culprit, error, formula, formula_totals, frame, g, hex, id, ingredient, kcal, kg, lb,
   line, liter, lookup, mcg, measured, mg, ml, name, named, no_density, no_serving_weight, no_value,
@@ -9,20 +12,11 @@ import ./scenes/records {
   totals, unknown, unknown_weight, want, weight, wrong_unit, zero,
 }
 
-const pantry = """
-  id,name,basis,serving_g,density_g_per_ml,energy (kcal),sodium (mg),fiber (g)
-  1,Flour,100 g,30,,364,2,2.7
-  2,Milk,100 ml,,1.03,64,0.044 g,zero
-  3,Sugar,100 g,,,387,zero,zero
-  4,Stock cube,1 serving,,,10,900,
-
-  """
-
 const fixed_headings = "id,name,basis,serving_g,density_g_per_ml"
 
 const arguments: [Str] = ["--listen", "127.0.0.1:8090", "--facts", "facts.csv"]
 
-fn with_server(scenario: fn()) { with_file(pantry, scenario) }
+fn with_server(scenario: fn()) { with_file(pantry(), scenario) }
 
 fn with_file(file: [u8], scenario: fn()) {
   scenarios.run(main, settings: arguments, files: [("facts.csv", file)], scenario)
@@ -35,23 +29,25 @@ test "a lookup gives each value with its unit and basis, and an unknown with no 
     with scenarios {
   with_server(() => {
     expect send("a", hex("f1 01 00000004 00000002")) == frame(0x81, [
-      named(2, "Milk"),
+      named(milk, "Whole milk"),
       unknown_weight + weight(1_030_000, per: ml),
-      hex("0003"),
+      hex("0004"),
       measured("energy", 64_000_000, kcal, quantity(100, ml)),
+      measured("protein", 3_300_000, g, quantity(100, ml)),
       measured("sodium", 44_000, g, quantity(100, ml)),
       zero("fiber", g, quantity(100, ml)),
     ])
-    expect send("a", lookup(4)) == frame(0x81, [
-      named(4, "Stock cube"),
+    expect send("a", lookup(stock_cube)) == frame(0x81, [
+      named(stock_cube, "Stock cube"),
       unknown_weight + unknown_weight,
-      hex("0003"),
+      hex("0004"),
       measured("energy", 10_000_000, kcal, quantity(1, serving)),
+      measured("protein", 500_000, g, quantity(1, serving)),
       measured("sodium", 900_000_000, mg, quantity(1, serving)),
       unknown("fiber"),
     ])
-    expect send("a", lookup(1))
-      .contains(name("Flour") + weight(30_000_000, per: serving) + unknown_weight)
+    expect send("a", lookup(flour))
+      .contains(name("Wheat flour") + weight(30_000_000, per: serving) + unknown_weight)
   })
 }
 
@@ -63,17 +59,17 @@ test "a lookup names an id that isn't known" with scenarios {
 
 test "a search gives the number of matches, and their ids and names" with scenarios {
   with_server(() => {
-    expect send("a", search("r", skip: 0))
-      == frame(0x83, [hex("00000002 02"), named(1, "Flour"), named(3, "Sugar")])
-    expect send("a", search("", skip: 3))
-      == frame(0x83, [hex("00000004 01"), named(4, "Stock cube")])
-    expect send("a", search("egg", skip: 0xffff_ffff)) == frame(0x83, [hex("00000000 00")])
+    expect send("a", search("flo", skip: 0))
+      == frame(0x83, [hex("00000002 02"), named(flour, "Wheat flour"), named(oil, "Sunflower oil")])
+    expect send("a", search("", skip: 7))
+      == frame(0x83, [hex("00000008 01"), named(stock_cube, "Stock cube")])
+    expect send("a", search("rice", skip: 0xffff_ffff)) == frame(0x83, [hex("00000000 00")])
   })
 }
 
 test "a recipe is totaled in the units that were asked for" with scenarios {
   with_server(() => {
-    lines = [line(1, 2, serving), line(2, 206, g), line(3, 50, g)]
+    lines = [line(flour, 2, serving), line(milk, 206, g), line(sugar, 50, g)]
     expect send("a", total(lines, [want("energy", kcal), want("sodium", mg), want("fiber", g)]))
       == totals([
         measured("energy", 539_900_000, kcal),  // 218.4 + 128 + 193.5
@@ -86,7 +82,7 @@ test "a recipe is totaled in the units that were asked for" with scenarios {
 
 test "a total may be for a portion of what the recipe makes" with scenarios {
   with_server(() => {
-    lines = [line(1, 500, g)]
+    lines = [line(flour, 500, g)]
     wanted = [want("energy", kcal)]
     per_serving = portion(quantity(1, serving), of: quantity(12, serving))
     expect send("a", total(lines, wanted, per_serving))
@@ -106,103 +102,103 @@ test "a total may be for a portion of what the recipe makes" with scenarios {
 test "an unknown refuses its own nutrient's total, and its ingredient is named once"
     with scenarios {
   with_server(() => {
-    lines = [line(4, 1, serving), line(1, 100, g), line(4, 2, serving)]
+    lines = [line(stock_cube, 1, serving), line(flour, 100, g), line(stock_cube, 2, serving)]
     expect send("a", total(lines, [want("fiber", g), want("sodium", g)])) == totals(
       [
-        refused("fiber", [culprit(0, 4, no_value), culprit(2, 4, no_value)]),
+        refused("fiber", [culprit(0, stock_cube, no_value), culprit(2, stock_cube, no_value)]),
         measured("sodium", 2_702_000, g),
       ],
-      [named(4, "Stock cube")],
+      [named(stock_cube, "Stock cube")],
     )
   })
 }
 
 test "a reply names the ingredients behind all its refusals, and no others" with scenarios {
   with_server(() => {
-    lines = [line(3, 1, g), line(4, 1, serving), line(1, 1, ml)]
+    lines = [line(sugar, 1, g), line(stock_cube, 1, serving), line(flour, 1, ml)]
     expect send("a", total(lines, [want("energy", kcal), want("fiber", g)])) == totals(
       [
-        refused("energy", [culprit(2, 1, no_density)]),
-        refused("fiber", [culprit(1, 4, no_value), culprit(2, 1, no_density)]),
+        refused("energy", [culprit(2, flour, no_density)]),
+        refused("fiber", [culprit(1, stock_cube, no_value), culprit(2, flour, no_density)]),
       ],
-      [named(1, "Flour"), named(4, "Stock cube")],
+      [named(flour, "Wheat flour"), named(stock_cube, "Stock cube")],
     )
   })
 }
 
 test "a nutrient that isn't in the file is unknown in every ingredient" with scenarios {
   with_server(() => {
-    expect send("a", total([line(3, 1, g), line(1, 1, g)], [want("iron", mg)])) == totals(
-      [refused("iron", [culprit(0, 3, no_value), culprit(1, 1, no_value)])],
-      [named(3, "Sugar"), named(1, "Flour")],
+    expect send("a", total([line(sugar, 1, g), line(flour, 1, g)], [want("iron", mg)])) == totals(
+      [refused("iron", [culprit(0, sugar, no_value), culprit(1, flour, no_value)])],
+      [named(sugar, "White sugar"), named(flour, "Wheat flour")],
     )
   })
 }
 
 test "a conversion that can't be made is refused, with the reason" with scenarios {
   with_server(() => {
-    lines = [line(2, 1, serving), line(1, 1, ml), line(4, 1, ml), line(3, 1, g)]
+    lines = [line(milk, 1, serving), line(flour, 1, ml), line(stock_cube, 1, ml), line(sugar, 1, g)]
     expect send("a", total(lines, [want("energy", kcal)])) == totals(
       [
         refused("energy", [
-          culprit(0, 2, no_serving_weight),
-          culprit(1, 1, no_density),
-          culprit(2, 4, no_serving_weight | no_density),
+          culprit(0, milk, no_serving_weight),
+          culprit(1, flour, no_density),
+          culprit(2, stock_cube, no_serving_weight | no_density),
         ]),
       ],
-      [named(2, "Milk"), named(1, "Flour"), named(4, "Stock cube")],
+      [named(milk, "Whole milk"), named(flour, "Wheat flour"), named(stock_cube, "Stock cube")],
     )
-    expect send("a", total([line(3, 1, g)], [want("energy", g)]))
-      == totals([refused("energy", [culprit(0, 3, wrong_unit)])], [named(3, "Sugar")])
-    expect send("a", total([line(4, 1, ml)], [want("energy", g)])) == totals(
-      [refused("energy", [culprit(0, 4, no_serving_weight | no_density | wrong_unit)])],
-      [named(4, "Stock cube")],
+    expect send("a", total([line(sugar, 1, g)], [want("energy", g)]))
+      == totals([refused("energy", [culprit(0, sugar, wrong_unit)])], [named(sugar, "White sugar")])
+    expect send("a", total([line(stock_cube, 1, ml)], [want("energy", g)])) == totals(
+      [refused("energy", [culprit(0, stock_cube, no_serving_weight | no_density | wrong_unit)])],
+      [named(stock_cube, "Stock cube")],
     )
   })
 }
 
-const example_file: [u8] = embed "../examples/facts.csv"
-
 test "a verified zero with no serving weight adds zero, while other values are still refused"
     with scenarios {
-  with_file(example_file, () => {
+  with_server(() => {
     wanted = [want("protein", g), want("energy", kcal), want("fiber", g)]
-    expect send("a", total([line(1, 250, g), line(5, 20, g)], wanted)) == totals(
+    expect send("a", total([line(flour, 250, g), line(syrup, 20, g)], wanted)) == totals(
       [
         measured("protein", 25_750_000, g),
-        refused("energy", [culprit(1, 5, no_serving_weight)]),
-        refused("fiber", [culprit(1, 5, no_value)]),
+        refused("energy", [culprit(1, syrup, no_serving_weight)]),
+        refused("fiber", [culprit(1, syrup, no_value)]),
       ],
-      [named(5, "Vanilla syrup")],
+      [named(syrup, "Vanilla syrup")],
     )
   })
 }
 
 test "a verified zero with no density is refused only for its unit" with scenarios {
-  with_file(example_file, () => {
+  with_server(() => {
     wanted = [want("sodium", mg), want("energy", kcal), want("protein", kcal)]
-    expect send("a", total([line(3, 100, ml)], wanted)) == totals(
+    expect send("a", total([line(sugar, 100, ml)], wanted)) == totals(
       [
         zero("sodium", mg),
-        refused("energy", [culprit(0, 3, no_density)]),
-        refused("protein", [culprit(0, 3, wrong_unit)]),
+        refused("energy", [culprit(0, sugar, no_density)]),
+        refused("protein", [culprit(0, sugar, wrong_unit)]),
       ],
-      [named(3, "White sugar")],
+      [named(sugar, "White sugar")],
     )
   })
 }
 
 test "a refusal doesn't name the ingredients whose values are verified zeros" with scenarios {
-  with_file(example_file, () => {
-    lines = [line(3, 100, ml), line(2, 1, serving), line(5, 20, ml)]
-    expect send("a", total(lines, [want("protein", g)]))
-      == totals([refused("protein", [culprit(1, 2, no_serving_weight)])], [named(2, "Whole milk")])
+  with_server(() => {
+    lines = [line(sugar, 100, ml), line(milk, 1, serving), line(syrup, 20, ml)]
+    expect send("a", total(lines, [want("protein", g)])) == totals(
+      [refused("protein", [culprit(1, milk, no_serving_weight)])],
+      [named(milk, "Whole milk")],
+    )
   })
 }
 
 test "verified zeros that can't be weighed add nothing to a portion" with scenarios {
-  with_file(example_file, () => {
-    lines = [line(3, 100, ml), line(2, 1, serving), line(1, 100, g)]
+  with_server(() => {
+    lines = [line(sugar, 100, ml), line(milk, 1, serving), line(flour, 100, g)]
     per_serving = portion(quantity(1, serving), of: quantity(4, serving))
     expect send("a", total(lines, [want("fiber", g)], per_serving))
       == totals([measured("fiber", 675_000, g, per_serving)])
@@ -211,24 +207,25 @@ test "verified zeros that can't be weighed add nothing to a portion" with scenar
 
 test "a total that's too large has no number" with scenarios {
   with_server(() => {
-    expect send("a", total([line(4, 1_000_000_000, serving)], [want("energy", kcal)]))
+    expect send("a", total([line(stock_cube, 1_000_000_000, serving)], [want("energy", kcal)]))
       == totals([too_large("energy")])
   })
 }
 
 test "a recipe with ids that aren't known gets no totals" with scenarios {
   with_server(() => {
-    lines = [line(9, 1, g), line(1, 1, g), line(8, 1, g), line(9, 1, g)]
-    expect send("a", total(lines, [want("energy", kcal)])) == error(:no_such_ingredient, [9, 8])
+    lines = [line(absent[0], 1, g), line(flour, 1, g), line(absent[1], 1, g), line(absent[0], 1, g)]
+    expect send("a", total(lines, [want("energy", kcal)]))
+      == error(:no_such_ingredient, absent[..2])
   })
 }
 
 test "a recipe's units, numbers and counts are checked" with scenarios {
   with_server(() => {
-    lines = [line(1, 1, g)]
+    lines = [line(flour, 1, g)]
     wanted = [want("fiber", g)]
     for unit in [0, kcal, 13] {
-      expect send("a", total([line(1, 1, unit)], wanted)) == error(:bad_unit)
+      expect send("a", total([line(flour, 1, unit)], wanted)) == error(:bad_unit)
     }
 
     for unit in [0, ml, serving] {
@@ -236,7 +233,8 @@ test "a recipe's units, numbers and counts are checked" with scenarios {
     }
 
     for amount in [u64(0), 1_000_000_000_000_001, 0xffff_ffff_ffff_ffff] {
-      expect send("a", total([concat([id(1), number(amount), [g]])], wanted)) == error(:bad_number)
+      expect send("a", total([concat([id(flour), number(amount), [g]])], wanted))
+        == error(:bad_number)
     }
 
     expect send("a", total([], wanted)) == error(:empty)
@@ -255,27 +253,22 @@ test "a recipe's units, numbers and counts are checked" with scenarios {
 test "a recipe with several mistakes gets the error for the first, and its ids come last"
     with scenarios {
   with_server(() => {
-    expect send("a", total([line(9, 0, kcal)], [], basis: [2])) == error(:bad_number)
-    expect send("a", total([line(9, 1, kcal)], [], basis: [2])) == error(:bad_unit)
-    expect send("a", total([line(9, 1, g)], [], basis: [2])) == error(:empty)
-    expect send("a", total([line(9, 1, g)], [want("fiber", ml)], basis: [2])) == error(:bad_unit)
-    expect send("a", total([line(9, 1, g)], [want("fiber", g)], basis: [2])) == error(:malformed)
+    expect send("a", total([line(absent[0], 0, kcal)], [], basis: [2])) == error(:bad_number)
+    expect send("a", total([line(absent[0], 1, kcal)], [], basis: [2])) == error(:bad_unit)
+    expect send("a", total([line(absent[0], 1, g)], [], basis: [2])) == error(:empty)
+    expect send("a", total([line(absent[0], 1, g)], [want("fiber", ml)], basis: [2]))
+      == error(:bad_unit)
+    expect send("a", total([line(absent[0], 1, g)], [want("fiber", g)], basis: [2]))
+      == error(:malformed)
   })
 }
-
-// The ids in the example file.
-const flour: u32 = 1
-const milk: u32 = 2
-const sugar: u32 = 3
-const egg: u32 = 4
-const syrup: u32 = 5
 
 fn batter() -> List<List<u8>> {
   [ingredient(flour, 500, g), ingredient(milk, 300, ml), ingredient(egg, 2, serving)]
 }
 
 test "a formula adds its share of a preparation's batch" with scenarios {
-  with_file(example_file, () => {
+  with_server(() => {
     request = formula(
       [preparation(batter(), [quantity(850, g)])],
       [prepared(0, 200, g), ingredient(sugar, 10, g)],
@@ -287,7 +280,7 @@ test "a formula adds its share of a preparation's batch" with scenarios {
 }
 
 test "a formula's bytes get the same reply whole or one at a time" with scenarios {
-  with_file(example_file, () => {
+  with_server(() => {
     request = hex("f1 04 00000030  01")
       + hex("01  00 00000001 0000000005f5e100 03  01 000000000bebc200 03")
       + hex("01  01 00 0000000002faf080 03")
@@ -315,7 +308,7 @@ fn tart(wanted: [List<u8>], in_custard: [List<u8>] = [], in_tart: [List<u8>] = [
 fn per_slice() -> List<u8> { portion(quantity(1, serving), of: quantity(12, serving)) }
 
 test "a formula's totals are those of one flat recipe of the scaled ingredients" with scenarios {
-  with_file(example_file, () => {
+  with_server(() => {
     wanted = [want("energy", kcal), want("protein", g), want("fiber", g)]
     results = [
       measured("energy", 224_495_833, kcal, per_slice()),
@@ -335,15 +328,15 @@ test "a formula's totals are those of one flat recipe of the scaled ingredients"
 }
 
 test "a formula's refusal lists the ingredient's line once, at any depth" with scenarios {
-  with_file(example_file, () => {
+  with_server(() => {
     wanted = [want("protein", g), want("energy", kcal), want("fiber", g)]
     extra = [ingredient(syrup, 20, g)]
     (request, at) = each((tart(wanted, in_custard: extra), 3), (tart(wanted, in_tart: extra), 7))
     expect send("a", request) == formula_totals(
       [
         measured("protein", 7_257_500, g, per_slice()),
-        refused("energy", [culprit(u8(at), 5, no_serving_weight)]),
-        refused("fiber", [culprit(u8(at), 5, no_value)]),
+        refused("energy", [culprit(u8(at), syrup, no_serving_weight)]),
+        refused("fiber", [culprit(u8(at), syrup, no_value)]),
       ],
       [named(syrup, "Vanilla syrup")],
     )
@@ -351,7 +344,7 @@ test "a formula's refusal lists the ingredient's line once, at any depth" with s
 }
 
 test "only a formula's final total is rounded, or can be too large" with scenarios {
-  with_file(example_file, () => {
+  with_server(() => {
     thirds = [ingredient(flour, 1, g), prepared(0, 1, g)].map(
       only => preparation([only], [quantity(3, g)])
     )
@@ -368,11 +361,11 @@ test "only a formula's final total is rounded, or can be too large" with scenari
 
 test "a preparation keeps a verified zero and a gap, and doesn't make a tiny amount into a zero"
     with scenarios {
-  with_file(example_file, () => {
+  with_server(() => {
     cubes = preparation([ingredient(sugar, 100, ml)], [quantity(4, serving)])
     wanted = [want("sodium", mg), want("energy", kcal)]
     expect send("a", formula([cubes], [prepared(0, 1, serving)], wanted)) == formula_totals(
-      [zero("sodium", mg), refused("energy", [culprit(0, 3, no_density)])],
+      [zero("sodium", mg), refused("energy", [culprit(0, sugar, no_density)])],
       [named(sugar, "White sugar")],
     )
 
@@ -383,10 +376,10 @@ test "a preparation keeps a verified zero and a gap, and doesn't make a tiny amo
 }
 
 test "a bad formula is rejected, and the connection carries on" with scenarios {
-  with_file(example_file, () => {
+  with_server(() => {
     yields = [quantity(850, g)]
     good = preparation(batter(), yields)
-    no_flour = preparation([ingredient(9, 500, g)][..] + batter()[1..], yields)
+    no_flour = preparation([ingredient(absent[0], 500, g)][..] + batter()[1..], yields)
     sweet = ingredient(sugar, 10, g)
     product = [prepared(0, 200, g), sweet]
     for (request, reply) in [
@@ -401,7 +394,7 @@ test "a bad formula is rejected, and the connection carries on" with scenarios {
         formula([preparation(batter(), [quantity(850, g), quantity(2, lb)])], product),
         error(:malformed),
       ),
-      (formula([no_flour], product), error(:no_such_ingredient, [9])),
+      (formula([no_flour], product), error(:no_such_ingredient, [absent[0]])),
       (formula([no_flour], [sweet]), error(:unused_preparation)),
       (formula([preparation(batter(), [])], product), error(:malformed)),
       (formula([preparation([], yields)], product), error(:empty)),
@@ -416,7 +409,7 @@ test "a bad formula is rejected, and the connection carries on" with scenarios {
 }
 
 test "a yield is needed even for a preparation whose values are all zeros" with scenarios {
-  with_file(example_file, () => {
+  with_server(() => {
     icing = preparation([ingredient(sugar, 100, g)], [quantity(100, g)])
     expect send("a", formula([icing], [prepared(0, 1, serving)], [want("sodium", mg)]))
       == error(:unconvertible)
@@ -425,8 +418,8 @@ test "a yield is needed even for a preparation whose values are all zeros" with 
 
 test "a formula with several mistakes gets the error for the first, and its ids come last"
     with scenarios {
-  with_file(example_file, () => {
-    lines = [ingredient(9, 1, g), ingredient(8, 1, g)]
+  with_server(() => {
+    lines = [ingredient(absent[0], 1, g), ingredient(absent[1], 1, g)]
     yields = [quantity(1, g)]
     first = preparation(lines, yields)
     expect send("a", frame(4, [[33]])) == error(:too_many)
@@ -439,13 +432,13 @@ test "a formula with several mistakes gets the error for the first, and its ids 
     expect send("a", formula([first], [ingredient(flour, 0, g)])) == error(:bad_number)
     expect send("a", formula([first], lines, wanted: [])) == error(:unused_preparation)
     expect send("a", formula([first], [prepared(0, 1, g)], wanted: [])) == error(:empty)
-    expect send("a", formula([first], [ingredient(7, 1, g), prepared(0, 1, g), lines[0]]))
-      == error(:no_such_ingredient, [9, 8, 7])
+    expect send("a", formula([first], [ingredient(absent[2], 1, g), prepared(0, 1, g), lines[0]]))
+      == error(:no_such_ingredient, absent)
   })
 }
 
 test "a formula may have 32 preparations and 255 lines, however they're reused" with scenarios {
-  with_file(example_file, () => {
+  with_server(() => {
     chain = [preparation([ingredient(flour, 100, g)], [quantity(100, g)])][..]
       + List.filled_by(31, before => {
         preparation(List.filled(7, prepared(u8(before), 10, g)), [quantity(70, g)])
@@ -465,20 +458,8 @@ test "a formula may have 32 preparations and 255 lines, however they're reused" 
   })
 }
 
-const oil: u32 = 6
-const lemon_juice: u32 = 7
-
-// The example file, with an oil on line 7 and a juice on line 8.
-fn file_with_traces(oil_protein: Str = "trace", oil_density: Str = "") -> List<u8> {
-  concat([
-    example_file,
-    "6,Sunflower oil,100 g,,{oil_density},899,{oil_protein},Tr,zero\n",
-    "7,Lemon juice,100 ml,,,7,0.3,1,trace mg per 1 serving\n",
-  ])
-}
-
 test "a lookup gives a trace as a measured 0, with its unit and basis" with scenarios {
-  with_file(file_with_traces(), () => {
+  with_server(() => {
     expect send("a", lookup(oil)) == frame(0x81, [
       named(oil, "Sunflower oil") + unknown_weight + unknown_weight,
       hex("0004"),
@@ -492,7 +473,7 @@ test "a lookup gives a trace as a measured 0, with its unit and basis" with scen
 }
 
 test "a trace adds nothing to a recipe" with scenarios {
-  with_file(file_with_traces(), () => {
+  with_server(() => {
     wanted = [want("energy", kcal), want("protein", g), want("sodium", mg)]
     expect send("a", total([line(flour, 200, g), line(oil, 50, g)], wanted)) == totals([
       measured("energy", 1_177_500_000, kcal),
@@ -503,30 +484,30 @@ test "a trace adds nothing to a recipe" with scenarios {
 }
 
 test "a trace needs no density, while a measured value still does" with scenarios {
-  with_file(file_with_traces(), () => {
+  with_server(() => {
     wanted = [want("protein", g), want("energy", kcal)]
     expect send("a", total([line(flour, 200, g), line(oil, 30, ml)], wanted)) == totals(
-      [measured("protein", 20_600_000, g), refused("energy", [culprit(1, 6, no_density)])],
+      [measured("protein", 20_600_000, g), refused("energy", [culprit(1, oil, no_density)])],
       [named(oil, "Sunflower oil")],
     )
   })
 }
 
 test "a trace needs no serving weight, and isn't blamed beside an unknown" with scenarios {
-  with_file(file_with_traces(), () => {
+  with_server(() => {
     lines = [line(flour, 100, g), line(lemon_juice, 20, ml), line(syrup, 1, serving)]
     expect send("a", total(lines[..2], [want("fiber", g)]))
       == totals([measured("fiber", 2_700_000, g)])
     expect send("a", total(lines, [want("fiber", g)]))
-      == totals([refused("fiber", [culprit(2, 5, no_value)])], [named(syrup, "Vanilla syrup")])
+      == totals([refused("fiber", [culprit(2, syrup, no_value)])], [named(syrup, "Vanilla syrup")])
   })
 }
 
 test "a trace's unit has to convert" with scenarios {
-  with_file(file_with_traces(), () => {
+  with_server(() => {
     lines = [line(flour, 200, g), line(oil, 50, g)]
     expect send("a", total(lines, [want("protein", kcal)])) == totals(
-      [refused("protein", [culprit(0, 1, wrong_unit), culprit(1, 6, wrong_unit)])],
+      [refused("protein", [culprit(0, flour, wrong_unit), culprit(1, oil, wrong_unit)])],
       [named(flour, "Wheat flour"), named(oil, "Sunflower oil")],
     )
   })
@@ -537,7 +518,7 @@ fn dressing() -> List<u8> {
 }
 
 test "a trace adds nothing to a formula" with scenarios {
-  with_file(file_with_traces(), () => {
+  with_server(() => {
     product = [prepared(0, 40, g), ingredient(flour, 100, g)]
     wanted = [want("protein", g), want("sodium", mg), want("fiber", g)]
     expect send("a", formula([dressing()], product, wanted)) == formula_totals([
@@ -549,7 +530,7 @@ test "a trace adds nothing to a formula" with scenarios {
 }
 
 test "a total of only traces and verified zeros is a measured 0" with scenarios {
-  with_file(file_with_traces(), () => {
+  with_server(() => {
     wanted = [want("fiber", g)]
     results = [measured("fiber", 0, g)]
     expect send("a", total([line(lemon_juice, 20, ml)], wanted)) == totals(results)
@@ -561,10 +542,10 @@ test "a total of only traces and verified zeros is a measured 0" with scenarios 
 
 test "a bad request is rejected, and the connection carries on" with scenarios {
   with_server(() => {
-    expect send("a", frame(9, [id(1)])) == error(:unknown_kind)
+    expect send("a", frame(9, [id(flour)])) == error(:unknown_kind)
     expect send("a", frame(1, [hex("000001")])) == error(:malformed)
-    expect send("a", frame(1, [id(1), hex("00")])) == error(:malformed)
-    expect send("a", lookup(1)) == send("b", lookup(1))
+    expect send("a", frame(1, [id(flour), hex("00")])) == error(:malformed)
+    expect send("a", lookup(flour)) == send("b", lookup(flour))
   })
 }
 
@@ -583,7 +564,7 @@ test "another protocol gets no reply, whether it arrives whole or not" with scen
       "a",
       each(
         hex("47"),
-        concat(["POST / HTTP/1.1\r\n\r\n", lookup(1)]),
+        concat(["POST / HTTP/1.1\r\n\r\n", lookup(flour)]),
         hex("16 0301 0200 01"),
         hex("0001 0000 2112a442"),
       ),
@@ -605,28 +586,31 @@ test "a frame that has STUN's magic number in the same place is still answered" 
 
 test "a request may pause partway, and doesn't hold up the reply before it" with scenarios {
   with_server(() => {
-    expect send("a", lookup(1) + lookup(2)[..7]) == send("b", lookup(1))
+    expect send("a", lookup(flour) + lookup(milk)[..7]) == send("b", lookup(flour))
     wait(50s)
-    expect send("a", lookup(2)[7..]) == send("c", lookup(2))
+    expect send("a", lookup(milk)[7..]) == send("c", lookup(milk))
   })
 }
 
 // Good and bad requests, of every kind.
 fn mixed_requests() -> List<List<u8>> {
   [
-    lookup(1),
+    lookup(flour),
     frame(9, [name(" / HTTP/1.1\r\n\r\n")]),
-    lookup(99),
+    lookup(absent[0]),
     frame(1, []),
     search("milk", skip: 0),
-    total([line(1, 2, serving), line(4, 1, serving)], [want("sodium", mg), want("fiber", g)]),
+    total(
+      [line(flour, 2, serving), line(stock_cube, 1, serving)],
+      [want("sodium", mg), want("fiber", g)],
+    ),
     formula(
-      [preparation([ingredient(4, 1, serving)], [quantity(500, ml)])],
-      [prepared(0, 200, ml), ingredient(1, 10, g)],
+      [preparation([ingredient(stock_cube, 1, serving)], [quantity(500, ml)])],
+      [prepared(0, 200, ml), ingredient(flour, 10, g)],
       [want("sodium", mg), want("fiber", g)],
     ),
     formula([], [prepared(0, 1, g)]),
-    lookup(2),
+    lookup(milk),
   ]
 }
 
@@ -650,8 +634,8 @@ test "a frame that ends the connection doesn't lose or overtake the replies befo
     with scenarios {
   with_server(() => {
     (ending, goodbye) = each((hex("f1 01 00010001"), error(:too_long)), (hex("47"), hex("")))
-    expected = send("alone", lookup(1)) + goodbye
-    stream = lookup(1) + ending
+    expected = send("alone", lookup(flour)) + goodbye
+    stream = lookup(flour) + ending
     for at in 0..stream.size {
       expect send("cut {at}", stream[..at]) + send("cut {at}", stream[at..]) == expected
     }
@@ -672,17 +656,17 @@ test "clients that send pieces at the same time each get their own reply" with s
 
 test "a client that leaves partway through a request affects nobody" with scenarios {
   with_server(() => {
-    expected = send("a", lookup(1))
-    expect send("b", lookup(2)[..8]).is_empty()
+    expected = send("a", lookup(flour))
+    expect send("b", lookup(milk)[..8]).is_empty()
     close("b")
-    expect send("b", lookup(1)) == expected
+    expect send("b", lookup(flour)) == expected
   })
 }
 
 // A scene's machine has room for thousands of clients, so this is the server with room for two.
 // test/busy.py fills the real one.
 fn serve_two_clients() -> u8 {
-  known = facts_file.parse(pantry) catch _ { panic("the pantry is valid") }
+  known = facts_file.parse(pantry()) catch _ { panic("the pantry is valid") }
   has_listened = listener.serve(
     "127.0.0.1",
     8090,
@@ -697,31 +681,39 @@ fn serve_two_clients() -> u8 {
 test "a full server says that it's too busy, and goes on serving the clients that it has"
     with scenarios {
   scenarios.run(serve_two_clients, () => {
-    expected = send("a", lookup(1))
-    expect expected.contains(name("Flour"))
-    expect send("b", lookup(1) + lookup(1)[..7]) == expected
+    expected = send("a", lookup(flour))
+    expect expected.contains(name("Wheat flour"))
+    expect send("b", lookup(flour) + lookup(flour)[..7]) == expected
 
-    reply = write_bytes("c", each(lookup(1), lookup(1)[..7], hex("")), 1s)
+    reply = write_bytes("c", each(lookup(flour), lookup(flour)[..7], hex("")), 1s)
     expect reply.bytes() == error(:busy)
     expect reply.is_closed()
 
-    expect send("a", lookup(1)) == expected
-    expect send("b", lookup(1)[7..]) == expected
+    expect send("a", lookup(flour)) == expected
+    expect send("b", lookup(flour)[7..]) == expected
     close("a")
     wait(1s)
-    expect send("d", lookup(1)) == expected
+    expect send("d", lookup(flour)) == expected
   })
 }
 
 test "a shutdown doesn't wait for an idle client" with scenarios {
   with_server(() => {
-    expect not send("a", lookup(1)).is_empty()
+    expect not send("a", lookup(flour)).is_empty()
     since = checkpoint()
     send_sigterm()
     expect since.exit_codes() == [0]
     expect checkpoint().at - since.at < 1000
   })
 }
+
+// These follow on from the pantry's ids.
+const pizza: u32 = 9
+const olive_oil: u32 = 10
+const tortilla: u32 = 11
+const cream: u32 = 12
+const salt: u32 = 13
+const butter: u32 = 14
 
 // Starts the server on a file that it has to refuse, and returns what the operator is told.
 fn complaint_about(file: [u8]) -> Text {
@@ -739,20 +731,18 @@ fn complaint_about(file: [u8]) -> Text {
 
 test "a file that isn't UTF-8 is refused with the line that shows it" with scenarios {
   // This is how Excel saves "Crème" on Windows, unless it's asked for UTF-8.
-  file = concat([pantry, "5,Cr", [0xe8], "me,100 g,,,,,\n6,Salt,100 g,,,,,\n"])
-  expect complaint_about(file).contains("line 6")
+  file = concat([pantry(), "{cream},Cr", [0xe8], "me,100 g,,,,,,\n{salt},Salt,100 g,,,,,,\n"])
+  expect complaint_about(file).contains("line 10")
 }
 
 test "a cell that's only like a trace is refused, and so is a trace as a density" with scenarios {
   cell = each("TRACE", "traces", "<0.5", "2 trace", "trace kcal", "0")
-  expect complaint_about(file_with_traces(oil_protein: cell))
-    .contains(`line 7, column "protein (g)"`)
-  expect complaint_about(file_with_traces(oil_density: "trace"))
-    .contains("line 7, column density_g_per_ml:")
+  expect complaint_about(pantry(oil_protein: cell)).contains(`line 7, column "protein (g)"`)
+  expect complaint_about(pantry(oil_density: "trace")).contains("line 7, column density_g_per_ml:")
 }
 
 test "the advice for a cell that can't be read has both words for a trace" with scenarios {
-  expect complaint_about(file_with_traces(oil_protein: "TRACE")).contains("zero, trace, Tr,")
+  expect complaint_about(pantry(oil_protein: "TRACE")).contains("zero, trace, Tr,")
 }
 
 // One mistake of each kind that the parser, the CSV reader and the decoder can find.
@@ -798,7 +788,8 @@ test "any mistake in the file is reported with its own line" (layout: Layout) wi
 
 test "a file with no line break at its end is refused, since it may have been cut short"
     with scenarios {
-  (ending, last_line) = each(("\n1,Salt,100 g,,,38", 2), ("\n1,Salt,100 g,,,38758", 2), ("", 1))
+  (ending, last_line) =
+    each(("\n{salt},Salt,100 g,,,38", 2), ("\n{salt},Salt,100 g,,,38758", 2), ("", 1))
   complaint = complaint_about("{fixed_headings},sodium (mg){ending}")
   expect complaint.contains("line {last_line}:")
   expect complaint.contains("may have been cut short")
@@ -815,30 +806,34 @@ test "a file that's cut inside any line is refused with that line's number" with
 
 test "a file's lines may end with LF or CRLF" with scenarios {
   line_end = each("\n", "\r\n")
-  with_file("{fixed_headings},sodium (mg){line_end}1,Salt,100 g,,,38758{line_end}", () => {
-    expect send("a", total([line(1, 10, g)], [want("sodium", mg)]))
+  with_file("{fixed_headings},sodium (mg){line_end}{salt},Salt,100 g,,,38758{line_end}", () => {
+    expect send("a", total([line(salt, 10, g)], [want("sodium", mg)]))
       == totals([measured("sodium", 3_875_800_000, mg)])
   })
 }
 
-fn butter_under(headings: Str) -> Text { "{fixed_headings},{headings}\n1,Butter,100 g,,,81,0.06\n" }
+fn butter_under(headings: Str) -> Text {
+  "{fixed_headings},{headings}\n{butter},Butter,100 g,,,81,0.06\n"
+}
 
 test "a no-break space in a nutrient's heading is a plain one" with scenarios {
   with_file(
     butter_under("fat~(g),total~sugars (g)".replace("~", each("\u{a0}", "\u{202f}"))),
     () => {
-      expect send("a", total([line(1, 50, g)], [want("fat", g), want("total sugars", g)]))
+      expect send("a", total([line(butter, 50, g)], [want("fat", g), want("total sugars", g)]))
         == totals([measured("fat", 40_500_000, g), measured("total sugars", 30_000, g)])
-      expect send("a", lookup(1)) == frame(0x81, [
-        named(1, "Butter") + unknown_weight + unknown_weight,
+      expect send("a", lookup(butter)) == frame(0x81, [
+        named(butter, "Butter") + unknown_weight + unknown_weight,
         hex("0002"),
         measured("fat", 81_000_000, g, quantity(100, g)),
         measured("total sugars", 60_000, g, quantity(100, g)),
       ])
 
       // A name in a request is matched byte for byte.
-      expect send("a", total([line(1, 50, g)], [want("total\u{a0}sugars", g)]))
-        == totals([refused("total\u{a0}sugars", [culprit(0, 1, no_value)])], [named(1, "Butter")])
+      expect send("a", total([line(butter, 50, g)], [want("total\u{a0}sugars", g)])) == totals(
+        [refused("total\u{a0}sugars", [culprit(0, butter, no_value)])],
+        [named(butter, "Butter")],
+      )
     },
   )
 }
@@ -851,55 +846,53 @@ test "headings that differ only in their kind of space are a repeated nutrient" 
 
 test "headings that differ in case are two nutrients" with scenarios {
   with_file(butter_under("fat (g),Fat (g)"), () => {
-    expect send("a", total([line(1, 100, g)], [want("fat", g), want("Fat", g)]))
+    expect send("a", total([line(butter, 100, g)], [want("fat", g), want("Fat", g)]))
       == totals([measured("fat", 81_000_000, g), measured("Fat", 60_000, g)])
   })
 }
 
-fn example_text() -> Str { example_file.utf8() else panic("the example file is UTF-8") }
-
-// The example file, with a pizza base on line 7 and a tortilla on line 9.
-fn file_with_names(pizza: Str, tortilla: Str) -> Text {
-  example_text()
-    + "6,{pizza},100 g,,,270,9,,2\n"
-    + "7,Olive oil,100 g,,,884,zero,2,zero\n"
-    + "8,{tortilla},100 g,,,310,8,600,3\n"
+// The pantry, with a pizza base on line 10 and a tortilla on line 12.
+fn file_with_names(pizza_name: Str, tortilla_name: Str) -> Text {
+  pantry()
+    + "{pizza},{pizza_name},100 g,,,270,9,,2\n"
+    + "{olive_oil},Olive oil,100 g,,,884,zero,2,zero\n"
+    + "{tortilla},{tortilla_name},100 g,,,310,8,600,3\n"
 }
 
 test "two stray quotes don't join the rows between them" with scenarios {
   file = file_with_names(`"Pizza base`, `Tortilla 12"`).replace("\n", each("\n", "\r\n"))
   complaint = complaint_about(file)
-  expect complaint.contains("line 7:")
+  expect complaint.contains("line 10:")
   expect complaint.contains("stray quote")
 }
 
 test "a quoted name may have a comma or a doubled quote" with scenarios {
   file = file_with_names(`"Pizza base, thin"`, `"Tortilla 12"""`)
   with_file(file.replace("\n", each("\n", "\r\n")), () => {
-    expect send("a", total([line(6, 100, g)], [want("energy", kcal), want("sodium", mg)]))
+    expect send("a", total([line(pizza, 100, g)], [want("energy", kcal), want("sodium", mg)]))
       == totals(
-        [measured("energy", 270_000_000, kcal), refused("sodium", [culprit(0, 6, no_value)])],
-        [named(6, "Pizza base, thin")],
+        [measured("energy", 270_000_000, kcal), refused("sodium", [culprit(0, pizza, no_value)])],
+        [named(pizza, "Pizza base, thin")],
       )
-    expect send("a", lookup(8)).contains(named(8, `Tortilla 12"`))
+    expect send("a", lookup(tortilla)).contains(named(tortilla, `Tortilla 12"`))
   })
 }
 
 test "a line break in a heading, or at the end of a figure, is a mistake" with scenarios {
   (cell, broken, at) = each(("sodium (mg)", "\"sod\nium (mg)\"", 1), ("72", "\"72\n\"", 5))
-  expect complaint_about(example_text().replace(cell, broken)).contains("line {at}:")
+  expect complaint_about(pantry().replace(cell, broken)).contains("line {at}:")
 }
 
 test "a file in UTF-16 is called that, and not cut short" with scenarios {
-  little_endian = hex("fffe") + example_file.flat_map(byte => concat([[byte, 0]]))
-  big_endian = hex("feff") + example_file.flat_map(byte => concat([[0, byte]]))
+  little_endian = hex("fffe") + pantry().bytes.flat_map(byte => concat([[byte, 0]]))
+  big_endian = hex("feff") + pantry().bytes.flat_map(byte => concat([[0, byte]]))
   complaint = complaint_about(each(little_endian, big_endian))
   expect complaint.contains("looks like UTF-16") and complaint.contains("saved as UTF-8")
   expect not complaint.contains("cut short")
 }
 
 test "a file in UTF-8 may begin with a byte-order mark" with scenarios {
-  with_file(concat([hex("efbbbf"), example_file]), () => {
+  with_file(concat([hex("efbbbf"), pantry()]), () => {
     expect send("a", total([line(flour, 100, g)], [want("energy", kcal)]))
       == totals([measured("energy", 364_000_000, kcal)])
   })
