@@ -1,21 +1,18 @@
 #!/usr/bin/env python3
-"""Checks that the example client sends just what it was given or says why it can't, and how it shows a trace."""
+"""Checks that the example client sends just what it was given, and how it shows the answer.
+
+Its bad commands are in slips.py.
+"""
 import itertools
-import subprocess
-import sys
 
-from support.server import ADDRESS, client, serving
-
-
-def run(*words):
-    command = [sys.executable, client.__file__, "%s:%d" % ADDRESS, *words]
-    return subprocess.run(command, capture_output=True, text=True)
+from support.commands import run
+from support.server import serving
 
 
 def answer(*words):
-    done = run(*words)
-    assert done.returncode == 0, done
-    return done.stdout
+    printed, message = run(words)
+    assert message is None, (words, message)
+    return printed
 
 
 # These are made of what the client's other arguments are made of.
@@ -50,17 +47,3 @@ with serving(["energy (kcal)", "protein (g)", "sodium (mg)", "fiber (g)"], rows)
             "protein: 0 g per 1 g (trace, or rounded to 0)",
             "protein: 0.103 mcg per 1 g",
         ]
-
-    for slip in [
-        "total 1:100g for energy:kcal",
-        "total 1:1:cup for energy:kcal",
-        "total 1:-1:g for energy:kcal",
-        "total 1:1:g for energy",
-        "total P0:1:g for energy:kcal",
-        "formula P300:1:g for energy:kcal",
-        "total 1:100:g for energy:kcal per 1:serving xx 8:serving",
-        "lookup milk",
-        "lookup 1 2",
-    ]:
-        done = run(*slip.split())
-        assert (done.returncode, done.stdout) == (1, "") and done.stderr and "Traceback" not in done.stderr, done

@@ -1,5 +1,5 @@
 #!/bin/sh
-# Runs the example client against the example file, and checks that a bad file stops the server.
+# Runs the example client against the example file, and checks how the client and the server exit.
 set -e
 examples=$(dirname "$0")/../examples
 
@@ -45,8 +45,19 @@ energy: refused
 energy: 364 kcal per recipe
 END
 
+# Runs a command that has to exit with this code and print nothing. Its standard error goes in `errors`.
+exits_with() {
+  expected=$1
+  shift
+  status=0
+  "$@" > output 2> errors || status=$?
+  test $status = "$expected"
+  test ! -s output
+}
+
+exits_with 1 client lookup milk
+test "$(cat errors)" = "'milk' isn't an id, which is a whole number from 0 to 4294967295"
+
 sed 's/unknown/0/' "$examples/facts.csv" > bad.csv
-status=0
-timeout 20 "$PROGRAM" --listen "127.0.0.1:$((PORT + 1))" --facts bad.csv 2> errors || status=$?
-test $status = 1
+exits_with 1 timeout 20 "$PROGRAM" --listen "127.0.0.1:$((PORT + 1))" --facts bad.csv
 grep -F 'line 6, column "fiber (g)": write zero if this was verified' errors

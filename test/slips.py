@@ -1,18 +1,25 @@
 #!/usr/bin/env python3
-"""Gives the example client every command that's one word away from a good one, and some that are too long.
+"""Checks that the example client refuses each bad command, and says why.
 
-The usage is restated here as a pattern. A command that doesn't match it gets no answer, and one that does is sent.
+It's given some likely slips, every command that's one word away from a good one, and some that are too long. The usage
+is restated here as a pattern. A command that doesn't match it gets no answer, and one that does is sent.
 """
-import contextlib
-import io
-import pathlib
 import re
-import sys
 
+from support.commands import run
 from support.server import ADDRESS, client, serving
 
-SERVER = "%s:%d" % ADDRESS
-CODE = compile(pathlib.Path(client.__file__).read_text(encoding="utf-8"), client.__file__, "exec")
+LIKELY_SLIPS = {
+    "total 1:100g for energy:kcal": "'1:100g' isn't ID:AMOUNT:UNIT",
+    "total 1:1:cup for energy:kcal": "'cup' isn't a unit. The units are mcg, mg, g, kg, oz, lb, ml, l, serving, kcal, kJ, IU",
+    "total 1:-1:g for energy:kcal": "'-1' isn't an amount, which is from 0.000001 to 1000000000, with at most six decimal places",
+    "total 1:1:g for energy": "'energy' isn't NUTRIENT:UNIT",
+    "total P0:1:g for energy:kcal": "'P0' isn't an id, which is a whole number from 0 to 4294967295",
+    "formula P300:1:g for energy:kcal": "'300' isn't a preparation's number, which is a whole number from 0 to 255",
+    "total 1:100:g for energy:kcal per 1:serving xx 8:serving": "'per' isn't NUTRIENT:UNIT",
+    "lookup milk": "'milk' isn't an id, which is a whole number from 0 to 4294967295",
+    "lookup 1 2": client.__doc__,
+}
 
 # Each pair has some values that fit in a request, and some that don't.
 IDS = ["0", "1", "4294967295"], ["4294967296", "-1", "1.0", "1_0", "²", "milk", "", "9" * 5000]
@@ -38,7 +45,7 @@ TEXT = "[!-~²]{0,255}"
 QUANTITY = f"{fitting(AMOUNTS)}:{fitting(UNITS)}"
 LINES = f"( ({fitting(IDS)}|{fitting(PREPARATIONS)}):{QUANTITY})+"
 QUERY = f" for( {TEXT}:{fitting(UNITS)})+( per {QUANTITY} of {QUANTITY})?"
-USAGE = re.compile(re.escape(SERVER) + " (%s)" % "|".join([
+USAGE = re.compile("|".join([
     "search [ -~²]{0,255}",
     f"lookup {fitting(IDS)}",
     f"total( {fitting(IDS)}:{QUANTITY})+{QUERY}",
@@ -53,25 +60,14 @@ WORDS = [
 ]
 
 
-def run(arguments):
-    """Returns what's printed, and the message that the client exits with. A traceback fails the script."""
-    sys.argv = [client.__file__, *arguments]
-    with contextlib.redirect_stdout(io.StringIO()) as output:
-        try:
-            exec(CODE, {"__name__": "__main__"})
-        except SystemExit as exit:
-            return output.getvalue(), exit.code
-    return output.getvalue(), None
+def expect_refused(command, **where):
+    printed, message = run(command, **where)
+    assert not printed and isinstance(message, str) and message, (command, where, printed, message)
 
 
-def expect_refused(arguments):
-    printed, message = run(arguments)
-    assert not printed and isinstance(message, str) and message, (arguments, printed, message)
-
-
-def expect_sent(arguments):
-    printed, message = run(arguments)
-    assert printed if message is None else message.startswith("rejected with code"), (arguments, message)
+def expect_sent(command):
+    printed, message = run(command)
+    assert printed if message is None else message.startswith("rejected with code"), (command, message)
 
 
 def near(command):
@@ -84,6 +80,9 @@ def near(command):
 
 
 with serving(["fat (g)"], [[id, "Oil", "100 g", "", "", "99"] for id in (0, 1, 10)]):
+    for slip, message in LIKELY_SLIPS.items():
+        assert run(slip.split()) == ("", message), slip
+
     for command in [
         "search oil",
         "lookup 1",
@@ -91,17 +90,16 @@ with serving(["fat (g)"], [[id, "Oil", "100 g", "", "", "99"] for id in (0, 1, 1
         "formula 1:1:g yields 1:g then P0:1:g for fat:g",
     ]:
         for slip in near(command.split()):
-            arguments = [SERVER, *slip]
-            (expect_sent if USAGE.fullmatch(" ".join(arguments)) else expect_refused)(arguments)
+            (expect_sent if USAGE.fullmatch(" ".join(slip)) else expect_refused)(slip)
 
     for count, expect in (255, expect_sent), (256, expect_refused):
-        expect([SERVER, "total", *["1:1:g"] * count, "for", "fat:g"])
-        expect([SERVER, "total", "1:1:g", "for", *["fat:g"] * count])
-        expect([SERVER, "formula", *["1:1:g"] * count, "for", "fat:g"])
-        expect([SERVER, "formula", "1:1:g", "yields", *["1:g"] * count, "then", "P0:1:g", "for", "fat:g"])
-        expect([SERVER, "formula", *["1:1:g", "yields", "1:g", "then"] * count, "P0:1:g", "for", "fat:g"])
-    expect_refused([SERVER, "total", "1:1:g", "for", *["x" * 255 + ":g"] * 255])
+        expect(["total", *["1:1:g"] * count, "for", "fat:g"])
+        expect(["total", "1:1:g", "for", *["fat:g"] * count])
+        expect(["formula", *["1:1:g"] * count, "for", "fat:g"])
+        expect(["formula", "1:1:g", "yields", *["1:g"] * count, "then", "P0:1:g", "for", "fat:g"])
+        expect(["formula", *["1:1:g", "yields", "1:g", "then"] * count, "P0:1:g", "for", "fat:g"])
+    expect_refused(["total", "1:1:g", "for", *["x" * 255 + ":g"] * 255])
 
     host, port = ADDRESS
     for address in host, f"{host}:", f"{host}:x", f"{host}:{port + 65536}", f"{host}:0", f"127..1:{port}":
-        expect_refused([address, "lookup", "1"])
+        expect_refused(["lookup", "1"], address=address)
