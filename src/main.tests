@@ -15,16 +15,6 @@ pub fn with_file(file: [u8], scenario: fn()) {
 // Sends bytes on the named connection, which stays open, and returns what arrives within a second.
 pub fn send(connection: Str, bytes: [u8]) -> List<u8> { write_bytes(connection, bytes, 1s).bytes() }
 
-test "a shutdown doesn't wait for an idle client" with scenarios {
-  with_server(() => {
-    expect not send("a", lookup(flour)).is_empty()
-    since = checkpoint()
-    send_sigterm()
-    expect since.exit_codes() == [0]
-    expect checkpoint().at - since.at < 1000
-  })
-}
-
 // Starts the server on a file that it has to refuse, and returns what the operator is told.
 pub fn complaint_about(file: [u8]) -> Text {
   var complaint = ""
@@ -37,4 +27,14 @@ pub fn complaint_about(file: [u8]) -> Text {
   })
 
   complaint
+}
+
+test "a shutdown doesn't wait for an idle client" with scenarios {
+  with_server(() => {
+    expect not send("a", lookup(flour)).is_empty()
+    since = checkpoint()
+    send_sigterm()
+    expect since.exit_codes() == [0]
+    expect checkpoint().at - since.at < 1000
+  })
 }

@@ -57,7 +57,15 @@ exits_with() {
 
 exits_with 1 client lookup milk
 test "$(cat errors)" = "'milk' isn't an id, which is a whole number from 0 to 4294967295"
+exits_with 1 client lookup 99
+test "$(cat errors)" = "rejected with code 5, ids [99]"
+
+second_server() { timeout 20 "$PROGRAM" "$@"; }
+free=127.0.0.1:$((PORT + 1))
+exits_with 2 second_server --listen "$free"
+exits_with 1 second_server --listen "$free" --facts missing.csv
+exits_with 1 second_server --listen "127.0.0.1:$PORT" --facts "$examples/facts.csv"
 
 sed 's/unknown/0/' "$examples/facts.csv" > bad.csv
-exits_with 1 timeout 20 "$PROGRAM" --listen "127.0.0.1:$((PORT + 1))" --facts bad.csv
+exits_with 1 second_server --listen "$free" --facts bad.csv
 grep -F 'line 6, column "fiber (g)": write zero if this was verified' errors

@@ -105,6 +105,19 @@ test "a request may pause partway, and doesn't hold up the reply before it" with
   })
 }
 
+// test/half_closed.py has a client that closes its sending side instead, which a scene can't do.
+test "a request that's never finished gets no reply, and its connection is closed after 60 seconds"
+    with scenarios {
+  with_server(() => {
+    expected = send("alone", lookup(flour))
+    expect send("a", lookup(flour) + lookup(milk)[..7]) == expected
+    before = write_bytes("a", [], 59s)
+    expect before.bytes().is_empty() and not before.is_closed()
+    after = write_bytes("a", [], 2s)
+    expect after.bytes().is_empty() and after.is_closed()
+  })
+}
+
 test "a frame that ends the connection doesn't lose or overtake the replies before it"
     with scenarios {
   with_server(() => {

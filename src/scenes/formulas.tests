@@ -16,7 +16,7 @@ fn dressing() -> List<u8> {
   preparation([ingredient(oil, 90, g), ingredient(lemon_juice, 30, ml)], [quantity(120, g)])
 }
 
-// A custard goes into a pastry and into the tart. `extra` lines end the custard and the tart.
+// A custard goes into a pastry and into the tart. `in_custard` and `in_tart` are extra last lines.
 fn tart(wanted: [List<u8>], in_custard: [List<u8>] = [], in_tart: [List<u8>] = []) -> List<u8> {
   custard = [ingredient(milk, 1, liter), ingredient(egg, 4, serving), ingredient(sugar, 150, g)]
   formula(
