@@ -33,6 +33,8 @@ class Unsendable(Exception):
     """Its argument says why something can't go in a request."""
 
 
+# Building a request
+
 def pack_text(text):
     try:
         encoded = text.encode()
@@ -67,9 +69,40 @@ def pack_preparation(lines, yields):
     return pack_many(pack_formula_line, lines) + pack_many(pack_quantity, yields)
 
 
+def pack_wanted(nutrient, unit):
+    return pack_text(nutrient) + bytes([UNITS.index(unit)])
+
+
+def pack_query(wanted, basis):
+    packed_basis = b"\1" + pack_quantity(*basis[0]) + pack_quantity(*basis[1]) if basis else b"\0"
+    return pack_many(pack_wanted, wanted) + packed_basis
+
+
 def frame(kind, body):
+    if len(body) > 65_536:
+        raise Unsendable("the request has more than 65,536 bytes")
     return bytes([0xF1, kind]) + len(body).to_bytes(4, "big") + body
 
+
+def lookup_request(id):
+    return frame(1, id.to_bytes(4, "big"))
+
+
+def total_request(lines, wanted, basis=None):
+    return frame(2, pack_many(pack_line, lines) + pack_query(wanted, basis))
+
+
+def search_request(text, skip=0):
+    return frame(3, skip.to_bytes(4, "big") + pack_text(text))
+
+
+def formula_request(preparations, product, wanted, basis=None):
+    """A preparation is a pair of its lines and its yields."""
+    food = pack_many(pack_preparation, preparations) + pack_many(pack_formula_line, product)
+    return frame(4, food + pack_query(wanted, basis))
+
+
+# Sending it, and reading the reply
 
 class Record(io.BytesIO):
     def field(self, size):
@@ -105,6 +138,11 @@ class Record(io.BytesIO):
     def fact(self):
         return self.value(self.quantity)
 
+    def totals(self):
+        """Returns each nutrient's result, and the names of the ingredients that are blamed."""
+        results = self.many(lambda: (self.name(), self.value(self.basis)))
+        return results, dict(self.many(self.named_id))
+
 
 class Client:
     def __init__(self, host, port):
@@ -115,8 +153,8 @@ class Client:
     def send(self, request):
         self.socket.sendall(request)
 
-    def call(self, kind, body):
-        self.send(frame(kind, body))
+    def call(self, request):
+        self.send(request)
         header = Record(self.input.read(6))
         _marker, reply_kind, size = header.int(1), header.int(1), header.int(4)
         reply = Record(self.input.read(size))
@@ -125,32 +163,20 @@ class Client:
         return reply
 
     def search(self, text, skip=0):
-        reply = self.call(3, skip.to_bytes(4, "big") + pack_text(text))
+        reply = self.call(search_request(text, skip))
         return reply.int(4), reply.many(reply.named_id)
 
     def lookup(self, id):
         """Returns the name, the serving weight, the density, and each nutrient's fact."""
-        reply = self.call(1, id.to_bytes(4, "big"))
+        reply = self.call(lookup_request(id))
         _, name = reply.named_id()
         return name, reply.fact(), reply.fact(), reply.many(lambda: (reply.name(), reply.fact()), 2)
 
     def total(self, lines, wanted, basis=None):
-        """Returns each nutrient's result, and the names of the ingredients that are blamed."""
-        return self.ask_for_totals(2, pack_many(pack_line, lines), wanted, basis)
+        return self.call(total_request(lines, wanted, basis)).totals()
 
     def formula(self, preparations, product, wanted, basis=None):
-        """Returns what `total` does. A preparation is a pair of its lines and its yields."""
-        body = pack_many(pack_preparation, preparations) + pack_many(pack_formula_line, product)
-        return self.ask_for_totals(4, body, wanted, basis)
-
-    def ask_for_totals(self, kind, body, wanted, basis):
-        body += pack_many(lambda name, unit: pack_text(name) + bytes([UNITS.index(unit)]), wanted)
-        body += b"\1" + pack_quantity(*basis[0]) + pack_quantity(*basis[1]) if basis else b"\0"
-        if len(body) > 65_536:
-            raise Unsendable("the request has more than 65,536 bytes")
-        reply = self.call(kind, body)
-        results = reply.many(lambda: (reply.name(), reply.value(reply.basis)))
-        return results, dict(reply.many(reply.named_id))
+        return self.call(formula_request(preparations, product, wanted, basis)).totals()
 
 
 def parse_whole(text, what, most):

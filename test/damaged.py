@@ -148,9 +148,9 @@ def damaged(kind, body):
     return rng.choice([kind] * 20 + [rng.randrange(256), rng.randrange(6)]), body
 
 
-def error_of(call, request):
+def error_of(call, arguments):
     try:
-        call(*request)
+        call(*arguments)
         return None, []
     except client.Rejected as error:
         return error.args
@@ -162,7 +162,7 @@ with serving(["fat (g)"], [[id, "Épice", "100 g", "30", "", ["1", "zero", ""][i
     for _ in range(40_000):
         request = damaged(*any_request())
         expected = error_of(check, request)
-        assert error_of(server.call, request) == expected, (request, expected)
+        assert error_of(server.call, [client.frame(*request)]) == expected, (request, expected)
         seen[expected[0]] += 1
 
     print(seen)

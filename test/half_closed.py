@@ -4,7 +4,7 @@ import socket
 
 from support.server import ADDRESS, client, serving
 
-LOOKUP = bytes.fromhex("f1 01 00000004  00000001")
+LOOKUP = client.lookup_request(1)
 REPLY = bytes.fromhex("f1 81 0000000e  00000001 05") + b"Flour" + bytes.fromhex("00 00 0000")
 
 with serving([], [[1, "Flour", "100 g", "", ""]]):

@@ -35,7 +35,4 @@ def serving_heaviest():
 
 def heaviest_formula():
     """Returns the whole frame, for a client that sends it and doesn't wait. Each total is 0.191 g."""
-    preparations, product = chain(LINES[:191], 2)
-    body = client.pack_many(client.pack_preparation, preparations) + client.pack_many(client.pack_formula_line, product)
-    body += client.pack_many(lambda nutrient, unit: client.pack_text(nutrient) + bytes([client.UNITS.index(unit)]), WANTED)
-    return client.frame(4, body + b"\0")
+    return client.formula_request(*chain(LINES[:191], 2), WANTED)
