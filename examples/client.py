@@ -30,7 +30,7 @@ class Rejected(Exception):
 
 
 class Unsendable(Exception):
-    """Its argument says why something can't go in a request."""
+    """Its argument tells the user why nothing was sent: a bad command or address, or too much for one request."""
 
 
 # Building a request
@@ -179,9 +179,11 @@ class Client:
         return self.call(formula_request(preparations, product, wanted, basis)).totals()
 
 
+# Parsing a command
+
 def parse_whole(text, what, most):
     if not (text.isdecimal() and decimal.Decimal(text) <= most):  # `int` raises an error for a very long text.
-        sys.exit(f"{text!r} isn't {what}, which is a whole number from 0 to {most}")
+        raise Unsendable(f"{text!r} isn't {what}, which is a whole number from 0 to {most}")
     return int(decimal.Decimal(text))
 
 
@@ -199,18 +201,18 @@ def parse_amount(text):
         millionths = exact.create_decimal(text).scaleb(6, exact)
         if 0 <= millionths < 2**64:
             return int(exact.to_integral_exact(millionths))
-    sys.exit(f"{text!r} isn't an amount, which is from 0.000001 to 1000000000, with at most six decimal places")
+    raise Unsendable(f"{text!r} isn't an amount, which is from 0.000001 to 1000000000, with at most six decimal places")
 
 
 def parse_unit(text):
     if text not in UNITS:
-        sys.exit(f"{text!r} isn't a unit. The units are {', '.join(UNITS[1:])}")
+        raise Unsendable(f"{text!r} isn't a unit. The units are {', '.join(UNITS[1:])}")
     return text
 
 
 def split_last(word, form):
     if ":" not in word:
-        sys.exit(f"{word!r} isn't {form}")
+        raise Unsendable(f"{word!r} isn't {form}")
     return word.rsplit(":", 1)
 
 
@@ -226,7 +228,7 @@ def parse_wanted(word):
 
 def parse_line(word, parse_first=parse_id):
     if word.count(":") != 2:
-        sys.exit(f"{word!r} isn't ID:AMOUNT:UNIT")
+        raise Unsendable(f"{word!r} isn't ID:AMOUNT:UNIT")
     first, used = word.split(":", 1)
     return parse_first(first), parse_quantity(used)
 
@@ -237,25 +239,53 @@ def parse_formula_line(word):
 
 def parse_some(parse_one, words):
     if not words:
-        sys.exit(__doc__)
+        raise Unsendable(__doc__)
     return [*map(parse_one, words)]
 
 
 def cut(words, keyword):
     if keyword not in words:
-        sys.exit(__doc__)
+        raise Unsendable(__doc__)
     at = words.index(keyword)
     return words[:at], words[at + 1:]
 
 
+def parse_query(words):
+    """Returns the words for the food, which come first, and then the nutrients and the basis."""
+    basis = None
+    if words[-4:-3] == ["per"] and words[-2] == "of":
+        words, basis = words[:-4], (parse_quantity(words[-3]), parse_quantity(words[-1]))
+    # A nutrient such as 18:2:g looks like a line, so only its place says which it is.
+    food, nutrients = cut(words, "for")
+    return food, parse_some(parse_wanted, nutrients), basis
+
+
+def parse_search(words):
+    return [" ".join(words)]
+
+
+def parse_lookup(words):
+    if len(words) != 1:
+        raise Unsendable(__doc__)
+    return [parse_id(words[0])]
+
+
+def parse_total(words):
+    food, wanted, basis = parse_query(words)
+    return parse_some(parse_line, food), wanted, basis
+
+
 def parse_formula(words):
+    food, wanted, basis = parse_query(words)
     preparations = []
-    while "then" in words:
-        preparation, words = cut(words, "then")
+    while "then" in food:
+        preparation, food = cut(food, "then")
         lines, yields = cut(preparation, "yields")
         preparations.append((parse_some(parse_formula_line, lines), parse_some(parse_quantity, yields)))
-    return preparations, parse_some(parse_formula_line, words)
+    return preparations, parse_some(parse_formula_line, food), wanted, basis
 
+
+# Printing an answer
 
 def show_quantity(number, unit):
     return f"{decimal.Decimal(number).scaleb(-6).normalize():f} {unit}"
@@ -273,17 +303,17 @@ def show_total(result):
     return show_value(result, "trace, or rounded to 0", lambda basis: show_quantity(*basis[0]) if basis else "recipe")
 
 
-def print_totals(client, command, words):
-    basis = None
-    if words[-4:-3] == ["per"] and words[-2] == "of":
-        words, basis = words[:-4], (parse_quantity(words[-3]), parse_quantity(words[-1]))
-    # A nutrient such as 18:2:g looks like a line, so only its place says which it is.
-    food, nutrients = cut(words, "for")
-    wanted = parse_some(parse_wanted, nutrients)
-    if command == "formula":
-        results, names = client.formula(*parse_formula(food), wanted, basis)
-    else:
-        results, names = client.total(parse_some(parse_line, food), wanted, basis)
+def print_matches(count, matches):
+    print(*(f"{id} {name}" for id, name in matches), f"({len(matches)} of {count})", sep="\n")
+
+
+def print_ingredient(name, serving, density, facts):
+    print(name)
+    for label, fact in [("serving weight", serving), ("density", density), *facts]:
+        print(f"  {label}: {show_value(fact, 'trace')}")
+
+
+def print_totals(results, names):
     for nutrient, result in results:
         if result[0] != "refused":
             print(f"{nutrient}:", show_total(result))
@@ -293,31 +323,37 @@ def print_totals(client, command, words):
             print(f"  {names[id]}:", ", ".join(text for bit, text in GAPS.items() if gaps & bit))
 
 
-def main(address, command, *words):
+# Running a command
+
+# Each has three steps, and what one returns are the arguments of the next.
+COMMANDS = {
+    "search": (parse_search, Client.search, print_matches),
+    "lookup": (parse_lookup, Client.lookup, print_ingredient),
+    "total": (parse_total, Client.total, print_totals),
+    "formula": (parse_formula, Client.formula, print_totals),
+}
+
+
+def connect(address):
     host, port = split_last(address, "HOST:PORT")
     try:
-        client = Client(host, parse_whole(port, "a port", 65_535))
+        return Client(host, parse_whole(port, "a port", 65_535))
     except (OSError, UnicodeError) as error:
-        sys.exit(f"can't connect to {address!r}: {error}")
-    if command == "search":
-        count, matches = client.search(" ".join(words))
-        print(*(f"{id} {name}" for id, name in matches), f"({len(matches)} of {count})", sep="\n")
-    elif command == "lookup":
-        if len(words) > 1:
-            sys.exit(__doc__)
-        name, serving, density, facts = client.lookup(parse_id(words[0]))
-        print(name)
-        for label, fact in [("serving weight", serving), ("density", density), *facts]:
-            print(f"  {label}: {show_value(fact, 'trace')}")
-    else:
-        print_totals(client, command, list(words))
+        raise Unsendable(f"can't connect to {address!r}: {error}")
+
+
+def main(arguments):
+    if len(arguments) < 3 or arguments[1] not in COMMANDS:
+        raise Unsendable(__doc__)
+    address, command, *words = arguments
+    parse, ask, print_answer = COMMANDS[command]
+    client = connect(address)
+    print_answer(*ask(client, *parse(words)))
 
 
 if __name__ == "__main__":
-    if len(sys.argv) < 4 or sys.argv[2] not in ("search", "lookup", "total", "formula"):
-        sys.exit(__doc__)
     try:
-        main(*sys.argv[1:])
+        main(sys.argv[1:])
     except Unsendable as error:
         sys.exit(str(error))
     except Rejected as error:
