@@ -9,18 +9,14 @@ import sys
 import time
 
 sys.path.insert(0, str(pathlib.Path(__file__).resolve().parents[1] / "test"))
-from support.heaviest import WANTED, heaviest_formula, name, serving_heaviest
+from support.heaviest import HEAVIEST_FORMULA, name, serving_heaviest
 from support.server import ADDRESS, client
-
-FORMULA = heaviest_formula()
-RESULTS = client.pack_many(lambda nutrient, unit: client.pack_text(nutrient) + b"\2" + client.pack_quantity(191_000, unit) + b"\0", WANTED)
-ANSWER = client.frame(0x84, RESULTS + b"\0")
 
 with serving_heaviest():
     waiting = {}
     for _ in range(500):
         each = client.Client(*ADDRESS)
-        each.send(FORMULA)
+        each.send(HEAVIEST_FORMULA.request)
         waiting[each.socket] = each
 
     deadline, longest = time.monotonic() + 1800, 0
@@ -31,5 +27,5 @@ with serving_heaviest():
         longest = max(longest, time.monotonic() - start)
         assert longest < 10
         for ready in select.select(waiting, [], [], 1)[0]:
-            assert waiting.pop(ready).input.read(len(ANSWER)) == ANSWER
+            assert waiting.pop(ready).input.read(len(HEAVIEST_FORMULA.reply)) == HEAVIEST_FORMULA.reply
     print(f"longest wait for a lookup: {longest:.3f} s")

@@ -2,11 +2,10 @@
 """Checks that a new client hears from the built server while many others have the heaviest formula in hand."""
 import time
 
-from support.heaviest import heaviest_formula, name, serving_heaviest
+from support.heaviest import HEAVIEST_FORMULA, name, serving_heaviest
 from support.server import ADDRESS, client
 
 PATIENCE = 10
-FORMULA = heaviest_formula()
 
 
 def connect():
@@ -17,14 +16,14 @@ def sending_as_they_connect(count):
     crowd = []
     for _ in range(count):
         crowd.append(connect())
-        crowd[-1].send(FORMULA)
+        crowd[-1].send(HEAVIEST_FORMULA.request)
     return crowd
 
 
 def sending_once_all_connect(count):
     crowd = [connect() for _ in range(count)]
     for each in crowd:
-        each.send(FORMULA)
+        each.send(HEAVIEST_FORMULA.request)
     return crowd
 
 
@@ -32,7 +31,7 @@ def sending_several_once_served(count):
     crowd = [connect() for _ in range(count)]
     assert all(each.search(name(7))[0] == 1 for each in crowd)
     for each in crowd:
-        each.send(FORMULA * 2)
+        each.send(HEAVIEST_FORMULA.request * 2)
     return crowd
 
 

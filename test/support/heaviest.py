@@ -1,5 +1,10 @@
 """The file and the requests that are the most work for the server."""
+import collections
+
 from support.server import client, decimal, serving
+
+# The whole frames of a request and of its one right reply.
+Exchange = collections.namedtuple("Exchange", "request reply")
 
 MOST = 10**15
 NUTRIENTS = [f"{n:0>200}" for n in range(1000)]
@@ -19,8 +24,14 @@ def row(id):
     return [id, name(id), f"{large} l", large, large, *["1"] * len(NUTRIENTS)]
 
 
-def chain(ingredients, uses):
+def ingredient_count(uses):
+    """How many of a formula's 255 lines are left, once `uses` of them use each of its 32 preparations."""
+    return 255 - 32 * uses
+
+
+def chain(uses):
     """Returns 32 preparations and a product. In each stage, `uses` lines share one batch of the one before."""
+    ingredients = LINES[:ingredient_count(uses)]
     stages = [ingredients[stage::33] for stage in range(33)]
     yields = [(MOST - number, "kg") for number in range(32)]
     for number, (made, unit) in enumerate(yields):
@@ -33,6 +44,20 @@ def serving_heaviest():
     return serving([f"{nutrient} (g)" for nutrient in NUTRIENTS], map(row, range(255)))
 
 
-def heaviest_formula():
-    """Returns the whole frame, for a client that sends it and doesn't wait. Each total is 0.191 g."""
-    return client.formula_request(*chain(LINES[:191], 2), WANTED)
+def totals_reply(kind, ingredients):
+    """The reply that gives a measured total of each nutrient, for the whole of that many of LINES."""
+    def result(nutrient, unit):
+        return client.pack_text(nutrient) + b"\2" + client.pack_quantity(ingredients * 1000, unit) + b"\0"
+
+    return client.frame(kind, client.pack_many(result, WANTED) + b"\0")
+
+
+def chained_formula(uses):
+    return Exchange(client.formula_request(*chain(uses), WANTED), totals_reply(0x84, ingredient_count(uses)))
+
+
+HEAVIEST_TOTAL = Exchange(client.total_request(LINES, WANTED), totals_reply(0x82, len(LINES)))
+
+# Each use lengthens the counts of batches, and each ingredient the sum, so a mix is the most work. Of the mixes that
+# test/limits.py times, this one takes longest.
+HEAVIEST_FORMULA = chained_formula(uses=2)
