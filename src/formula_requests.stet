@@ -76,12 +76,12 @@ fn read_preparation(edit input: cursor.Cursor, earlier: [Preparation]) -> Prepar
 }
 
 // Reads the lines of a preparation or of the product.
-fn read_stage(edit input: cursor.Cursor, earlier: [Preparation]) -> List<formulas.Line> {
+fn read_stage(edit input: cursor.Cursor, earlier: [Preparation]) -> List<FormulaLine> {
   claim if succeeds {
     old input.rest == stage_bytes(result) + input.rest and formulas.are_valid_lines(result, earlier)
   }
 
-  claim every sent: List<formulas.Line> {
+  claim every sent: List<FormulaLine> {
     if (old input.rest).starts_with(stage_bytes(sent)) and formulas.are_valid_lines(sent, earlier) {
       succeeds and result == sent
     }
@@ -89,13 +89,13 @@ fn read_stage(edit input: cursor.Cursor, earlier: [Preparation]) -> List<formula
 
   count = read_count(edit input)
   if earlier.sum(each => each.lines.size) + count > max_lines { fail Rejection.too_many }
-  var found = List<formulas.Line>()
+  var found = List<FormulaLine>()
   for at in 0..count {
     invariant found.size == at
       and old input.rest
         == big_endian_bytes(count, 1) + found.flat_map(stage_line_bytes) + input.rest
     invariant every line in found { formulas.is_valid_line(line, earlier) }
-    invariant every sent: List<formulas.Line> {
+    invariant every sent: List<FormulaLine> {
       if (old input.rest).starts_with(stage_bytes(sent))
           and formulas.are_valid_lines(sent, earlier) {
         count == sent.size and found == sent[..at]
@@ -108,13 +108,13 @@ fn read_stage(edit input: cursor.Cursor, earlier: [Preparation]) -> List<formula
   found
 }
 
-fn read_stage_line(edit input: cursor.Cursor, earlier: [Preparation]) -> formulas.Line {
+fn read_stage_line(edit input: cursor.Cursor, earlier: [Preparation]) -> FormulaLine {
   claim if succeeds {
     old input.rest == stage_line_bytes(result) + input.rest
       and formulas.is_valid_line(result, earlier)
   }
 
-  claim every sent: formulas.Line {
+  claim every sent: FormulaLine {
     if (old input.rest).starts_with(stage_line_bytes(sent))
         and formulas.is_valid_line(sent, earlier) {
       succeeds and result == sent
@@ -180,11 +180,11 @@ spec fn preparation_bytes(preparation: Preparation) -> List<u8> {
   stage_bytes(preparation.lines) + yields_bytes(preparation.yields)
 }
 
-spec fn stage_bytes(lines: [formulas.Line]) -> List<u8> {
+spec fn stage_bytes(lines: [FormulaLine]) -> List<u8> {
   big_endian_bytes(lines.size, 1) + lines.flat_map(stage_line_bytes)
 }
 
-spec fn stage_line_bytes(line: formulas.Line) -> List<u8> {
+spec fn stage_line_bytes(line: FormulaLine) -> List<u8> {
   match line {
     :ingredient(sent) => [0] + line_bytes(sent)
     :preparation(number, used) => [1, number] + quantity_bytes(used)

@@ -1,23 +1,23 @@
-// Turns a formula that's made from preparations into one flat recipe.
+// Turns a formula that's made from preparations into one flat recipe. The top of recipes.stet says
+// how the kinds of line relate.
 part proofs/formulas
 
 import big { Nat }
 import ./conversion
 import ./fraction
-import ./recipes { Recipe, ScaledLine }
-import ./totals { one_batch }
+import ./recipes { IngredientLine, Recipe, ScaledLine }
 import ./units { Quantity }
 
-pub data Formula { preparations: List<Preparation>, product: List<Line> }
+pub data Formula { preparations: List<Preparation>, product: List<FormulaLine> }
 
 // Each of the yields is how much one batch makes, in a different dimension.
-pub data Preparation { lines: List<Line>, yields: List<Quantity> }
+pub data Preparation { lines: List<FormulaLine>, yields: List<Quantity> }
 
 // Preparations are numbered from 0, and a line may use only an earlier one.
-pub type Line = ingredient(recipes.Line) | preparation(number: u8, used: Quantity)
+pub type FormulaLine = ingredient(IngredientLine) | preparation(number: u8, used: Quantity)
 
 // A stage is a preparation, by its number, or the product, which comes after them all.
-data StagedLine { stage: Size, line: Line }
+data StagedLine { stage: Size, line: FormulaLine }
 
 // Returns the yield that `used` can be compared with.
 pub fn yield_for(yields: [Quantity], used: Quantity) -> Quantity? {
@@ -30,11 +30,12 @@ pub fn Formula.has_use_for(self, number: Int) -> Bool {
   has_use(@product, number) or @preparations.any(each => has_use(each.lines, number))
 }
 
-fn has_use(lines: [Line], number: Int) -> Bool {
+fn has_use(lines: [FormulaLine], number: Int) -> Bool {
   lines.any(line => line is :preparation(used_number, _) and used_number == number)
 }
 
-// Each ingredient's line appears once, however often its preparation is used.
+// Each ingredient's line appears once, however often its preparation is used. Its multiplier is how
+// many batches of its own stage are made, and the divisor is how many of the product.
 pub fn Formula.flatten(self) -> Recipe {
   proved require is_valid(self)
   claim is_flattened(result, self)
@@ -54,10 +55,10 @@ pub fn Formula.flatten(self) -> Recipe {
     invariant lists_ingredients(lines, staged[..number], batches)
 
     :ingredient(line) = each.line else continue
-    lines.push(ScaledLine { number, id: line.id, used: line.used, batches: batches[each.stage] })
+    lines.push(ScaledLine { number, id: line.id, used: line.used, multiplier: batches[each.stage] })
   }
 
-  Recipe { lines, batches: batches[@preparations.size] }
+  Recipe { lines, divisor: batches[@preparations.size] }
 }
 
 // In the order that they were sent.
@@ -81,7 +82,7 @@ fn count_batches(staged: [StagedLine], preparations: [Preparation]) -> List<Nat>
   claim are_balanced(result, staged, preparations)
 
   var batches = List.filled(preparations.size, Nat.zero())
-  batches.push(one_batch)
+  batches.push(fraction.one)
 
   // Going backward, a stage's count is complete before any of its own lines is reached.
   for at, each in reverse staged {
@@ -123,13 +124,13 @@ pub spec fn is_valid_preparation(preparation: Preparation, earlier: [Preparation
   are_valid_lines(preparation.lines, earlier) and are_valid_yields(preparation.yields)
 }
 
-pub spec fn are_valid_lines(lines: [Line], earlier: [Preparation]) -> Bool {
+pub spec fn are_valid_lines(lines: [FormulaLine], earlier: [Preparation]) -> Bool {
   lines.size >= 1
     and earlier.sum(each => each.lines.size) + lines.size <= 255
     and every line in lines { is_valid_line(line, earlier) }
 }
 
-pub spec fn is_valid_line(line: Line, earlier: [Preparation]) -> Bool {
+pub spec fn is_valid_line(line: FormulaLine, earlier: [Preparation]) -> Bool {
   :preparation(number, used) = line else return true
   number < earlier.size
     and any made in earlier[number].yields { made.unit.dimension == used.unit.dimension }
@@ -152,7 +153,7 @@ pub spec fn is_used(number: Int, formula: Formula) -> Bool {
     }
 }
 
-spec fn draws_on(line: Line, number: Int) -> Bool {
+spec fn draws_on(line: FormulaLine, number: Int) -> Bool {
   line is :preparation(source, _) and source == number
 }
 
@@ -162,7 +163,7 @@ pub spec fn is_flattened(recipe: Recipe, formula: Formula) -> Bool {
   staged = lines_before(formula, formula.preparations.size + 1)
   any batches: List<Nat> {
     are_balanced(batches, staged, formula.preparations)
-      and recipe.batches == batches[formula.preparations.size]
+      and recipe.divisor == batches[formula.preparations.size]
       and lists_ingredients(recipe.lines, staged, batches)
   }
 }
@@ -174,7 +175,7 @@ spec fn lines_before(formula: Formula, count: Int) -> List<StagedLine> {
   lines_before(formula, stage) + lines_of(formula, stage).map(line => StagedLine { stage, line })
 }
 
-spec fn lines_of(formula: Formula, stage: Int) -> List<Line> {
+spec fn lines_of(formula: Formula, stage: Int) -> List<FormulaLine> {
   if formula.preparations.get(stage) is some(each) { each.lines } else { formula.product }
 }
 
@@ -205,7 +206,7 @@ spec fn needed(each: StagedLine, batches: [Nat]) -> Int {
 }
 
 // The yield of the line's own kind, on the same scale as `needed`. A valid line has one.
-spec fn batch_size(line: Line, preparations: [Preparation]) -> Int {
+spec fn batch_size(line: FormulaLine, preparations: [Preparation]) -> Int {
   claim result > 0
 
   :preparation(number, used) = line else return 1
@@ -221,15 +222,15 @@ spec fn lists_ingredients(lines: [ScaledLine], staged: [StagedLine], batches: [N
   })
     and (every line in lines {
       line.number < staged.size
-        and staged[line.number].line == :ingredient(recipes.Line { id: line.id, used: line.used })
-        and batches.get(staged[line.number].stage) == line.batches
+        and staged[line.number].line == :ingredient(IngredientLine { id: line.id, used: line.used })
+        and batches.get(staged[line.number].stage) == line.multiplier
     })
     and every at in 1..lines.size { lines[at - 1].number < lines[at].number }
 }
 
-spec fn is_counted(line: Line, recipe: Recipe) -> Bool {
+spec fn is_counted(line: FormulaLine, recipe: Recipe) -> Bool {
   :ingredient(sent) = line else return true
   any flat in recipe.lines {
-    flat.id == sent.id and flat.used == sent.used and flat.batches.value() > 0
+    flat.id == sent.id and flat.used == sent.used and flat.multiplier.value() > 0
   }
 }

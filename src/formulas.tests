@@ -1,25 +1,27 @@
 import ./fraction { Fraction }
 import ./test_helpers { quantity }
 
-fn ingredient(id: u32, used: Str) -> Line { :ingredient(recipes.Line { id, used: quantity(used) }) }
+fn ingredient(id: u32, used: Str) -> FormulaLine {
+  :ingredient(IngredientLine { id, used: quantity(used) })
+}
 
-fn part_of(number: u8, used: Str) -> Line { :preparation(number, quantity(used)) }
+fn part_of(number: u8, used: Str) -> FormulaLine { :preparation(number, quantity(used)) }
 
-fn preparation(lines: [Line], yields: [Str]) -> Preparation {
+fn preparation(lines: [FormulaLine], yields: [Str]) -> Preparation {
   Preparation { lines, yields: yields.map(quantity) }
 }
 
 // Each flat line's number and id, and how many times it goes into the product, in millionths.
-fn scales(preparations: [Preparation], product: [Line]) -> List<(Int, Int, Int)> {
+fn scales(preparations: [Preparation], product: [FormulaLine]) -> List<(Int, Int, Int)> {
   recipe = Formula { preparations, product }.flatten()
   recipe.lines.map(line => {
-    scale = Fraction(1_000_000, 1).times_count(line.batches).over_count(recipe.batches)
+    scale = Fraction(1_000_000, 1).times_count(line.multiplier).over_count(recipe.divisor)
     (line.number, line.id, scale.rounded(units.max_millionths) else panic("too large"))
   })
 }
 
-test "a formula with no preparations is a plain recipe" (lines: List<recipes.Line>) {
-  formula = Formula { preparations: [], product: lines.map(line => Line.ingredient(line)) }
+test "a formula with no preparations is a plain recipe" (lines: List<IngredientLine>) {
+  formula = Formula { preparations: [], product: lines.map(line => FormulaLine.ingredient(line)) }
   expect formula.flatten() == Recipe(lines)
 }
 

@@ -42,6 +42,8 @@ pub fn Fraction.times(self, other: Fraction) -> Fraction {
   Fraction { top: @top.mul(other.top), bottom: @bottom.mul(other.bottom) }
 }
 
+pub const one: Nat = Nat.from_u64(1)
+
 pub fn count_of(number: i128) -> Nat {
   require number >= 0
   claim result.value() == number

@@ -1,21 +1,31 @@
 // Matches a client's recipe with the catalog.
+//
+// A line takes these forms on its way from a request to a total:
+// 1. An `IngredientLine` is what the client sent. A formula has `FormulaLine`s, each of which is
+//    either that or a use of a preparation.
+// 2. A `ScaledLine` adds its number in the request, and how many times it counts. `Recipe.new`
+//    makes these from a plain recipe, and `Formula.flatten` from a formula. Only `flatten` needs a
+//    `StagedLine`, which says what preparation a line is in.
+// 3. A `ResolvedLine` adds its ingredient, which `resolve` finds once for the whole request.
+// 4. A `NutrientLine` has just what one nutrient's total needs. `total` makes these for each
+//    nutrient.
 import big { Nat }
 import ./catalog { Catalog, Fact, Ingredient, IngredientId }
-import ./totals { Basis, Part, Total }
+import ./fraction
+import ./totals { Basis, NutrientLine, Total }
 import ./units { NutrientUnit, Quantity }
 
-// A line as the client sent it.
-pub data Line { id: IngredientId, used: Quantity }
+pub data IngredientLine { id: IngredientId, used: Quantity }
 
-// A line that's used once in each of `batches`. `number` is its place in the request, from 0.
-pub data ScaledLine { number: Size, id: IngredientId, used: Quantity, batches: Nat }
+// `number` counts from 0 through all the request's lines, including those that use preparations.
+pub data ScaledLine { number: Size, id: IngredientId, used: Quantity, multiplier: Nat }
 
-// Together the lines make `batches` of the product. Scaling them by whole numbers, and dividing
-// once at the end, keeps the denominator of an exact sum short.
-pub data Recipe { lines: List<ScaledLine>, batches: Nat } where not batches.is_zero()
+// The food is each line times its multiplier, all over `divisor`. Scaling by whole numbers, and
+// dividing once at the end, keeps the denominator of an exact sum short.
+pub data Recipe { lines: List<ScaledLine>, divisor: Nat } where not divisor.is_zero()
 
-// One batch of these lines.
-pub fn Recipe.new(lines: [Line]) -> Recipe {
+// Each line counts once.
+pub fn Recipe.new(lines: [IngredientLine]) -> Recipe {
   claim is_unscaled(result, lines)
 
   Recipe {
@@ -23,42 +33,41 @@ pub fn Recipe.new(lines: [Line]) -> Recipe {
       number,
       id: lines[number].id,
       used: lines[number].used,
-      batches: totals.one_batch,
+      multiplier: fraction.one,
     }),
-    batches: totals.one_batch,
+    divisor: fraction.one,
   }
 }
 
-pub spec fn is_unscaled(recipe: Recipe, lines: [Line]) -> Bool {
-  recipe.batches.value() == 1
+pub spec fn is_unscaled(recipe: Recipe, lines: [IngredientLine]) -> Bool {
+  recipe.divisor.value() == 1
     and recipe.lines.size == lines.size
     and every at, line in recipe.lines {
       line.number == at
         and line.id == lines[at].id
         and line.used == lines[at].used
-        and line.batches.value() == 1
+        and line.multiplier.value() == 1
     }
 }
 
-// A line whose ingredient was found.
-pub data Item { line: read ScaledLine, ingredient: read Ingredient }
+pub data ResolvedLine { line: read ScaledLine, ingredient: read Ingredient }
 
 // Each id is listed once, in the recipe's order.
 pub data MissingIngredients { ids: List<IngredientId> }
 
-pub fn resolve(known: Catalog, lines: [ScaledLine]) -> List<Item> fails MissingIngredients {
+pub fn resolve(known: Catalog, lines: [ScaledLine]) -> List<ResolvedLine> fails MissingIngredients {
   claim succeeds == every line in lines { known.ingredients.has(line.id) }
 
   // No line is dropped, or given another's ingredient.
   claim if succeeds { are_resolved(result, lines, known) }
   claim if fails problem { are_the_missing(problem.ids, lines, known) }
 
-  var items = List<Item>(), missing = List<IngredientId>()
+  var items = List<ResolvedLine>(), missing = List<IngredientId>()
   for at, line in lines {
     invariant if missing.is_empty() { are_resolved(items, lines[..at], known) }
 
     match known.ingredients.get(line.id) {
-      some(ingredient) => items.push(Item { line, ingredient })
+      some(ingredient) => items.push(ResolvedLine { line, ingredient })
       none => missing.push_unique(line.id)
     }
   }
@@ -67,7 +76,7 @@ pub fn resolve(known: Catalog, lines: [ScaledLine]) -> List<Item> fails MissingI
   items
 }
 
-pub spec fn are_resolved(items: [Item], lines: [ScaledLine], known: Catalog) -> Bool {
+pub spec fn are_resolved(items: [ResolvedLine], lines: [ScaledLine], known: Catalog) -> Bool {
   items.size == lines.size and every at, line in lines {
     items[at].line == line
       and known.ingredients.get(line.id) is some(ingredient)
@@ -84,8 +93,8 @@ pub spec fn are_the_missing(ids: [IngredientId], lines: [ScaledLine], known: Cat
 // A nutrient that the operator's file doesn't have is unknown in every ingredient.
 pub fn total(
   known: Catalog,
-  items: [Item],
-  batches: Nat,
+  items: [ResolvedLine],
+  divisor: Nat,
   nutrient: Str,
   unit: NutrientUnit,
   basis: Basis,
@@ -96,17 +105,17 @@ pub fn total(
   }
 
   // It's the right total or refusal for these lines, with their own amounts, weights and values.
-  claim is_total_of(result, known, items, batches, nutrient, unit, basis)
+  claim is_total_of(result, known, items, divisor, nutrient, unit, basis)
 
   column = known.nutrients.find_where(name => name == nutrient)
-  parts = items.map(item => Part {
+  parts = items.map(item => NutrientLine {
     used: item.line.used,
-    batches: item.line.batches,
+    multiplier: item.line.multiplier,
     weights: item.ingredient.weights,
     fact: if column is some(at) { item.ingredient.facts[at] } else { Fact.unknown },
   })
 
-  totals.total(parts, unit, basis, batches)
+  totals.total(parts, unit, basis, divisor)
 }
 
 // ## The rules that the claims state
@@ -114,8 +123,8 @@ pub fn total(
 pub spec fn is_total_of(
   answer: Total,
   known: Catalog,
-  items: [Item],
-  batches: Nat,
+  items: [ResolvedLine],
+  divisor: Nat,
   nutrient: Str,
   unit: NutrientUnit,
   basis: Basis,
@@ -125,14 +134,14 @@ pub spec fn is_total_of(
     items.map(item => part_for(item, known, nutrient)),
     unit,
     basis,
-    batches,
+    divisor,
   )
 }
 
-spec fn part_for(item: Item, known: Catalog, nutrient: Str) -> Part {
-  Part {
+spec fn part_for(item: ResolvedLine, known: Catalog, nutrient: Str) -> NutrientLine {
+  NutrientLine {
     used: item.line.used,
-    batches: item.line.batches,
+    multiplier: item.line.multiplier,
     weights: item.ingredient.weights,
     fact: known.fact(item.ingredient, nutrient),
   }

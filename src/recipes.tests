@@ -12,9 +12,9 @@ const pantry = """
 
 fn total_of(recipe: [(IngredientId, Str)], nutrient: Str) -> Total {
   known = facts_file.parse(pantry)
-  lines = recipe.map(((id, used)) => Line { id, used: quantity(used) })
+  lines = recipe.map(((id, used)) => IngredientLine { id, used: quantity(used) })
   whole = Recipe(lines)
-  total(known, resolve(known, whole.lines), whole.batches, nutrient, :gram, :whole_recipe)
+  total(known, resolve(known, whole.lines), whole.divisor, nutrient, :gram, :whole_recipe)
 }
 
 test "each line has its own amount, weights and value" {

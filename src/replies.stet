@@ -2,7 +2,7 @@
 import ./catalog { Fact, Ingredient, IngredientId, Name, Value }
 import ./frames { Frame }
 import ./layouts { basis_bytes, quantity_bytes, text_bytes }
-import ./recipes { Item }
+import ./recipes { ResolvedLine }
 import ./requests { Query, Rejection }
 import ./search { Page }
 import ./totals { Basis, Culprit, Gaps, Total }
@@ -61,7 +61,7 @@ pub const recipe_kind: u8 = 0x82
 pub const formula_kind: u8 = 0x84
 
 // There's one result for each nutrient that the request wants.
-pub fn recipe_totals(kind: u8, query: Query, items: [Item], results: [Total]) -> Frame {
+pub fn recipe_totals(kind: u8, query: Query, items: [ResolvedLine], results: [Total]) -> Frame {
   claim is_totals_reply(result, kind, query, items, results)
 
   var body: List<u8> = [u8(results.size)]
@@ -78,7 +78,7 @@ pub fn recipe_totals(kind: u8, query: Query, items: [Item], results: [Total]) ->
 }
 
 // An ingredient's name is sent once, however many totals it holds up.
-fn blamed_names(items: [Item], results: [Total]) -> Map<IngredientId, Name> {
+fn blamed_names(items: [ResolvedLine], results: [Total]) -> Map<IngredientId, Name> {
   claim are_the_blamed(result, items, results)
 
   var blamed = Map<IngredientId, Name>()
@@ -114,7 +114,13 @@ fn put_names(edit out: List<u8>, names: Map<IngredientId, Name>) {
   }
 }
 
-fn put_total(edit out: List<u8>, total: Total, unit: NutrientUnit, basis: Basis, items: [Item]) {
+fn put_total(
+  edit out: List<u8>,
+  total: Total,
+  unit: NutrientUnit,
+  basis: Basis,
+  items: [ResolvedLine],
+) {
   claim out == old out + total_bytes(total, unit, basis, items)
 
   match total {
@@ -138,7 +144,7 @@ fn put_basis(edit out: List<u8>, basis: Basis) {
   }
 }
 
-fn put_refusal(edit out: List<u8>, culprits: [Culprit], items: [Item]) {
+fn put_refusal(edit out: List<u8>, culprits: [Culprit], items: [ResolvedLine]) {
   claim out == old out + refusal_bytes(culprits, items)
 
   out.push(Status.refused.code)
@@ -247,7 +253,7 @@ pub spec fn is_totals_reply(
   reply: Frame,
   kind: u8,
   query: Query,
-  items: [Item],
+  items: [ResolvedLine],
   results: [Total],
 ) -> Bool {
   reply.kind == kind and any names: Map<IngredientId, Name> {
@@ -260,7 +266,12 @@ pub spec fn is_totals_reply(
 }
 
 // Each of the first `count` results is under the name, and in the unit, that was asked for it.
-spec fn results_bytes(query: Query, items: [Item], results: [Total], count: Int) -> List<u8> {
+spec fn results_bytes(
+  query: Query,
+  items: [ResolvedLine],
+  results: [Total],
+  count: Int,
+) -> List<u8> {
   range_list(0, count).flat_map(at => {
     if query.wanted.get(at) is some(wanted) and results.get(at) is some(total) {
       text_bytes(wanted.nutrient) + total_bytes(total, wanted.unit, query.basis, items)
@@ -271,17 +282,29 @@ spec fn results_bytes(query: Query, items: [Item], results: [Total], count: Int)
 }
 
 // Every ingredient that a refusal mentions is there, under its own name, and no other is.
-spec fn are_the_blamed(names: Map<IngredientId, Name>, items: [Item], results: [Total]) -> Bool {
+spec fn are_the_blamed(
+  names: Map<IngredientId, Name>,
+  items: [ResolvedLine],
+  results: [Total],
+) -> Bool {
   has_all_blamed(names, items, results) and has_only_blamed(names, items, results)
 }
 
-spec fn has_all_blamed(names: Map<IngredientId, Name>, items: [Item], results: [Total]) -> Bool {
+spec fn has_all_blamed(
+  names: Map<IngredientId, Name>,
+  items: [ResolvedLine],
+  results: [Total],
+) -> Bool {
   every line, item in items {
     if is_blamed(line, results) { names.has(item.line.id) }
   }
 }
 
-spec fn has_only_blamed(names: Map<IngredientId, Name>, items: [Item], results: [Total]) -> Bool {
+spec fn has_only_blamed(
+  names: Map<IngredientId, Name>,
+  items: [ResolvedLine],
+  results: [Total],
+) -> Bool {
   every id, name in names {
     any line, item in items {
       is_blamed(line, results) and item.line.id == id and item.ingredient.name == name
@@ -300,7 +323,12 @@ spec fn names_bytes(names: Map<IngredientId, Name>) -> List<u8> {
     + names.entry_list().flat_map(entry => big_endian_bytes(entry.key, 4) + text_bytes(entry.value))
 }
 
-spec fn total_bytes(total: Total, unit: NutrientUnit, basis: Basis, items: [Item]) -> List<u8> {
+spec fn total_bytes(
+  total: Total,
+  unit: NutrientUnit,
+  basis: Basis,
+  items: [ResolvedLine],
+) -> List<u8> {
   match total {
     :verified_zero => amount_bytes(1, 0, unit) + basis_bytes(basis)
     :measured(amount) => amount_bytes(2, amount, unit) + basis_bytes(basis)
@@ -328,11 +356,11 @@ spec fn amount_bytes(status: u8, millionths: Int, unit: NutrientUnit) -> List<u8
   [status] + big_endian_bytes(millionths, 8) + [unit.code]
 }
 
-spec fn refusal_bytes(culprits: [Culprit], items: [Item]) -> List<u8> {
+spec fn refusal_bytes(culprits: [Culprit], items: [ResolvedLine]) -> List<u8> {
   [3] + big_endian_bytes(culprits.size, 1) + culprits.flat_map(each => culprit_bytes(each, items))
 }
 
-spec fn culprit_bytes(culprit: Culprit, items: [Item]) -> List<u8> {
+spec fn culprit_bytes(culprit: Culprit, items: [ResolvedLine]) -> List<u8> {
   item = items.get(culprit.line) else return []
   big_endian_bytes(item.line.number, 1)
     + big_endian_bytes(item.line.id, 4)

@@ -3,16 +3,16 @@ part formula_requests
 
 import cursor
 import ./catalog { IngredientId, Name }
-import ./formulas { Formula, Preparation }
+import ./formulas { Formula, FormulaLine, Preparation }
 import ./frames { Frame }
 import ./layouts { basis_bytes, quantity_bytes, text_bytes }
-import ./recipes { Line }
+import ./recipes { IngredientLine }
 import ./totals { Basis, Portion }
 import ./units { FoodUnit, Millionths, NutrientUnit, Quantity, Unit }
 
 pub type Request =
   | lookup(IngredientId)
-  | total(lines: List<Line>, query: Query)
+  | total(lines: List<IngredientLine>, query: Query)
   | search(skip: u32, text: Text)
   | formula_total(formula: Formula, query: Query)
 
@@ -74,23 +74,23 @@ fn read_query(edit input: cursor.Cursor) -> Query {
   Query { wanted, basis: read_basis(edit input) }
 }
 
-fn read_lines(edit input: cursor.Cursor) -> List<Line> {
+fn read_lines(edit input: cursor.Cursor) -> List<IngredientLine> {
   claim if succeeds {
     old input.rest == lines_bytes(result) + input.rest and 1 <= result.size <= 255
   }
 
-  claim every sent: List<Line> {
+  claim every sent: List<IngredientLine> {
     if (old input.rest).starts_with(lines_bytes(sent)) and 1 <= sent.size <= 255 {
       succeeds and result == sent
     }
   }
 
   count = read_count(edit input)
-  var found = List<Line>()
+  var found = List<IngredientLine>()
   for at in 0..count {
     invariant found.size == at
       and old input.rest == big_endian_bytes(count, 1) + found.flat_map(line_bytes) + input.rest
-    invariant every sent: List<Line> {
+    invariant every sent: List<IngredientLine> {
       if (old input.rest).starts_with(lines_bytes(sent)) and 1 <= sent.size <= 255 {
         count == sent.size and found == sent[..at]
       }
@@ -102,14 +102,14 @@ fn read_lines(edit input: cursor.Cursor) -> List<Line> {
   found
 }
 
-fn read_line(edit input: cursor.Cursor) -> Line {
+fn read_line(edit input: cursor.Cursor) -> IngredientLine {
   claim if succeeds { old input.rest == line_bytes(result) + input.rest }
-  claim every sent: Line {
+  claim every sent: IngredientLine {
     if (old input.rest).starts_with(line_bytes(sent)) { succeeds and result == sent }
   }
 
   id = input.be32()
-  Line { id, used: read_quantity(edit input) }
+  IngredientLine { id, used: read_quantity(edit input) }
 }
 
 fn read_nutrients(edit input: cursor.Cursor) -> List<Wanted> {
@@ -231,11 +231,11 @@ spec fn query_bytes(query: Query) -> List<u8> {
   nutrients_bytes(query.wanted) + basis_bytes(query.basis)
 }
 
-spec fn lines_bytes(lines: [Line]) -> List<u8> {
+spec fn lines_bytes(lines: [IngredientLine]) -> List<u8> {
   big_endian_bytes(lines.size, 1) + lines.flat_map(line_bytes)
 }
 
-spec fn line_bytes(line: Line) -> List<u8> {
+spec fn line_bytes(line: IngredientLine) -> List<u8> {
   big_endian_bytes(line.id, 4) + quantity_bytes(line.used)
 }
 

@@ -6,7 +6,7 @@ import server/listener
 import ./catalog { Catalog, IngredientId }
 import ./formulas { Formula }
 import ./frames { Frame }
-import ./recipes { Item, Line, Recipe }
+import ./recipes { ResolvedLine, IngredientLine, Recipe }
 import ./replies
 import ./requests { Query }
 import ./search
@@ -129,17 +129,17 @@ fn answer_recipe(kind: u8, known: Catalog, recipe: Recipe, query: Query) -> Fram
     return replies.rejected(:no_such_ingredient, missing.ids)
   }
 
-  replies.recipe_totals(kind, query, items, total_nutrients(known, items, recipe.batches, query))
+  replies.recipe_totals(kind, query, items, total_nutrients(known, items, recipe.divisor, query))
 }
 
-fn total_nutrients(known: Catalog, items: [Item], batches: Nat, query: Query) -> List<Total>
+fn total_nutrients(known: Catalog, items: [ResolvedLine], divisor: Nat, query: Query) -> List<Total>
     uses tasks {
-  claim if succeeds { are_totals_of(result, known, items, batches, query) }
+  claim if succeeds { are_totals_of(result, known, items, divisor, query) }
 
   query.wanted.map(wanted => {
     // The hardest request takes half a second, and there may be thousands in hand.
     if not wait_for_turn() { fail listener.EndReason.draining }
-    recipes.total(known, items, batches, wanted.nutrient, wanted.unit, query.basis)
+    recipes.total(known, items, divisor, wanted.nutrient, wanted.unit, query.basis)
   })
 }
 
@@ -164,7 +164,7 @@ spec fn answers_lookup(reply: Frame, known: Catalog, id: IngredientId) -> Bool {
   replies.is_lookup_reply(reply, id, found, known.nutrients)
 }
 
-spec fn answers_lines(reply: Frame, known: Catalog, lines: [Line], query: Query) -> Bool {
+spec fn answers_lines(reply: Frame, known: Catalog, lines: [IngredientLine], query: Query) -> Bool {
   any recipe: Recipe {
     recipes.is_unscaled(recipe, lines) and answers_recipe(reply, 0x82, known, recipe, query)
   }
@@ -190,9 +190,9 @@ spec fn answers_recipe(
     }
   }
 
-  any items: List<Item> {
+  any items: List<ResolvedLine> {
     recipes.are_resolved(items, recipe.lines, known) and any results: List<Total> {
-      are_totals_of(results, known, items, recipe.batches, query)
+      are_totals_of(results, known, items, recipe.divisor, query)
         and replies.is_totals_reply(reply, kind, query, items, results)
     }
   }
@@ -202,8 +202,8 @@ spec fn answers_recipe(
 spec fn are_totals_of(
   results: [Total],
   known: Catalog,
-  items: [Item],
-  batches: Nat,
+  items: [ResolvedLine],
+  divisor: Nat,
   query: Query,
 ) -> Bool {
   results.size == query.wanted.size and every at, wanted in query.wanted {
@@ -211,7 +211,7 @@ spec fn are_totals_of(
       results[at],
       known,
       items,
-      batches,
+      divisor,
       wanted.nutrient,
       wanted.unit,
       query.basis,

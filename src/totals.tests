@@ -2,41 +2,41 @@ import ./test_helpers { quantity }
 
 const no_weights = Weights { serving: none, density: none }
 
-fn measured(used: Str, amount: Str, unit: NutrientUnit, per: Str) -> Part {
+fn measured(used: Str, amount: Str, unit: NutrientUnit, per: Str) -> NutrientLine {
   millionths = units.parse_number(amount) else panic("not a number")
   fact = Fact.known(Value { amount: :measured(millionths), unit, basis: quantity(per) })
-  Part { used: quantity(used), weights: no_weights, fact }
+  NutrientLine { used: quantity(used), weights: no_weights, fact }
 }
 
-fn zero(used: Str, per: Str) -> Part {
+fn zero(used: Str, per: Str) -> NutrientLine {
   fact = Fact.known(Value { amount: :verified_zero, unit: :gram, basis: quantity(per) })
-  Part { used: quantity(used), weights: no_weights, fact }
+  NutrientLine { used: quantity(used), weights: no_weights, fact }
 }
 
-fn trace_in(used: Str, per: Str) -> Part {
+fn trace_in(used: Str, per: Str) -> NutrientLine {
   fact = Fact.known(Value { amount: :trace, unit: :gram, basis: quantity(per) })
-  Part { used: quantity(used), weights: no_weights, fact }
+  NutrientLine { used: quantity(used), weights: no_weights, fact }
 }
 
 fn portion(size: Str, of: Str) -> Basis {
   :portion(Portion { size: quantity(size), made: quantity(of) })
 }
 
-fn unknown(used: Str) -> Part {
-  Part { used: quantity(used), weights: no_weights, fact: :unknown }
+fn unknown(used: Str) -> NutrientLine {
+  NutrientLine { used: quantity(used), weights: no_weights, fact: :unknown }
 }
 
 test "values in different units and on different bases are converted before they're added" {
-  parts = [
+  lines = [
     measured("0.5 kg", "2", :milligram, per: "100 g"),
     measured("1 l", "0.044", :gram, per: "100 ml"),
-    Part {
+    NutrientLine {
       ..measured("5 g", "900000", :microgram, per: "1 serving"),
       weights: Weights { serving: 10_000_000, density: none },
     },
   ]
-  expect total(parts, :milligram) == :measured(900_000_000)
-  expect total(parts, :gram) == :measured(900_000)
+  expect total(lines, :milligram) == :measured(900_000_000)
+  expect total(lines, :gram) == :measured(900_000)
   expect total([measured("100 g", "1", :kilocalorie, per: "100 g")], :kilojoule)
     == :measured(4_184_000)
 }
@@ -49,38 +49,38 @@ test "verified zeros add up" {
 }
 
 test "a verified zero needs no serving weight or density, but its unit has to convert" {
-  part = zero(each("20 g", "1 l", "2 serving"), per: each("100 g", "100 ml", "1 serving"))
-  expect total([part], :milligram) == :verified_zero
-  expect total([part, measured("50 g", "3", :gram, per: "100 g")], :gram) == :measured(1_500_000)
-  expect total([part], :kilocalorie)
+  line = zero(each("20 g", "1 l", "2 serving"), per: each("100 g", "100 ml", "1 serving"))
+  expect total([line], :milligram) == :verified_zero
+  expect total([line, measured("50 g", "3", :gram, per: "100 g")], :gram) == :measured(1_500_000)
+  expect total([line], :kilocalorie)
     == :refused([Culprit { line: 0, gaps: Gaps { matching_unit: true } }])
 }
 
 test "a trace adds nothing and needs no weights, but isn't a verified zero" {
   used = each("20 g", "1 l", "2 serving", "1000000000 kg")
-  part = trace_in(used, per: each("0.000001 mcg", "100 ml", "1 serving"))
-  expect total([part], :microgram) == :measured(0)
-  expect total([zero("1 g", per: "1 g"), part], :gram) == :measured(0)
-  expect total([part, measured("50 g", "3", :gram, per: "100 g")], :gram) == :measured(1_500_000)
-  expect total([part, unknown("1 g")], :gram)
+  line = trace_in(used, per: each("0.000001 mcg", "100 ml", "1 serving"))
+  expect total([line], :microgram) == :measured(0)
+  expect total([zero("1 g", per: "1 g"), line], :gram) == :measured(0)
+  expect total([line, measured("50 g", "3", :gram, per: "100 g")], :gram) == :measured(1_500_000)
+  expect total([line, unknown("1 g")], :gram)
     == :refused([Culprit { line: 1, gaps: Gaps { value: true } }])
-  expect total([part], :kilocalorie)
+  expect total([line], :kilocalorie)
     == :refused([Culprit { line: 0, gaps: Gaps { matching_unit: true } }])
 }
 
 test "one more line with a trace never changes the number in a total" (
-  parts: List<Part>,
-  extra: Part,
+  lines: List<NutrientLine>,
+  extra: NutrientLine,
   unit: NutrientUnit,
   per: Quantity,
   basis: Basis,
 ) {
-  usable = parts.filter(part => part.gaps(unit) == Gaps {})
+  usable = lines.filter(line => line.gaps(unit) == Gaps {})
   if usable.is_empty() { return }
-  line = Part { ..extra, fact: :known(Value { amount: :trace, unit, basis: per }) }
+  traced = NutrientLine { ..extra, fact: :known(Value { amount: :trace, unit, basis: per }) }
   without = total(usable, unit, basis)
   expected = if without is :verified_zero { Total.measured(0) } else { without }
-  expect total(usable + [line], unit, basis) == expected
+  expect total(usable + [traced], unit, basis) == expected
 }
 
 test "every unknown is named, however little of it is used" {
@@ -92,13 +92,13 @@ test "every unknown is named, however little of it is used" {
 }
 
 test "a refusal says all that each line lacks" {
-  parts = [
+  lines = [
     measured("1 g", "1", :gram, per: "1 serving"),
     measured("1 ml", "1", :gram, per: "100 g"),
     measured("1 ml", "1", :gram, per: "1 serving"),
     measured("1 g", "1", :international, per: "1 g"),
   ]
-  expect total(parts, :gram) == :refused([
+  expect total(lines, :gram) == :refused([
     Culprit { line: 0, gaps: Gaps { serving_weight: true } },
     Culprit { line: 1, gaps: Gaps { density: true } },
     Culprit { line: 2, gaps: Gaps { serving_weight: true, density: true } },
@@ -113,21 +113,22 @@ test "only the sum is rounded, and a tiny amount isn't called a verified zero" {
 }
 
 test "a portion has its share of the exact total" {
-  parts = [measured("1 g", "1", :gram, per: "3 g")]
-  expect total(parts, :gram, portion("1 serving", of: "2 serving")) == :measured(166_667)
-  expect total(parts, :gram, portion("100 g", of: "0.5 kg")) == :measured(66_667)
-  expect total(parts, :gram, portion("3 l", of: "1 ml")) == :measured(1_000_000_000)
+  lines = [measured("1 g", "1", :gram, per: "3 g")]
+  expect total(lines, :gram, portion("1 serving", of: "2 serving")) == :measured(166_667)
+  expect total(lines, :gram, portion("100 g", of: "0.5 kg")) == :measured(66_667)
+  expect total(lines, :gram, portion("3 l", of: "1 ml")) == :measured(1_000_000_000)
 }
 
-test "each line counts once for each of its batches, and the total is for one batch of the recipe" {
+test "each line counts as often as its multiplier says, and only their sum is divided" {
   gram = measured("1 g", "1", :gram, per: "1 g")
-  parts = [Part { ..gram, batches: Nat.from_u64(4) }, gram]
-  expect total(parts, :gram, batches: Nat.from_u64(3)) == :measured(1_666_667)
-  expect total(parts, :gram, portion("3 g", of: "5 g"), Nat.from_u64(3)) == :measured(1_000_000)
+  lines = [NutrientLine { ..gram, multiplier: Nat.from_u64(4) }, gram]
+  expect total(lines, :gram, divisor: Nat.from_u64(3)) == :measured(1_666_667)
+  expect total(lines, :gram, portion("3 g", of: "5 g"), Nat.from_u64(3)) == :measured(1_000_000)
 
   // Only the total can be too large.
   many = Nat.from_u64(10).pow(100)
-  expect total([Part { ..gram, batches: many }], :gram, batches: many) == :measured(1_000_000)
+  expect total([NutrientLine { ..gram, multiplier: many }], :gram, divisor: many)
+    == :measured(1_000_000)
 }
 
 test "a total over a billion units is too large" {
@@ -136,8 +137,11 @@ test "a total over a billion units is too large" {
   expect total([most, measured("1 g", "0.000001", :gram, per: "1 g")], :gram) == :too_large
 }
 
-test "the order of the lines doesn't change a total" (parts: List<Part>, unit: NutrientUnit) {
-  usable = parts.filter(part => part.gaps(unit) == Gaps {})
+test "the order of the lines doesn't change a total" (
+  lines: List<NutrientLine>,
+  unit: NutrientUnit,
+) {
+  usable = lines.filter(line => line.gaps(unit) == Gaps {})
   if usable.is_empty() { return }
   expect total(usable, unit) is not :refused(_)
   expect total(usable, unit) == total(usable.reversed(), unit)
