@@ -109,6 +109,8 @@ pub fn total(
 
   column = known.nutrients.find_where(name => name == nutrient)
   parts = items.map(item => NutrientLine {
+    number: item.line.number,
+    id: item.line.id,
     used: item.line.used,
     multiplier: item.line.multiplier,
     weights: item.ingredient.weights,
@@ -140,6 +142,8 @@ pub spec fn is_total_of(
 
 spec fn part_for(item: ResolvedLine, known: Catalog, nutrient: Str) -> NutrientLine {
   NutrientLine {
+    number: item.line.number,
+    id: item.line.id,
     used: item.line.used,
     multiplier: item.line.multiplier,
     weights: item.ingredient.weights,

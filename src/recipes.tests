@@ -26,12 +26,12 @@ test "each line has its own amount, weights and value" {
 test "a line can't borrow a figure from the line beside it" {
   expect total_of([(1, "1 ml"), (2, "1 ml"), (2, "1 serving"), (3, "1 serving")], "salt")
     == :refused([
-      Culprit { line: 1, gaps: Gaps { density: true } },
-      Culprit { line: 3, gaps: Gaps { serving_weight: true } },
+      Culprit { number: 1, id: 2, gaps: Gaps { density: true } },
+      Culprit { number: 3, id: 3, gaps: Gaps { serving_weight: true } },
     ])
 }
 
 test "a nutrient's name has to match exactly" {
   expect total_of([(1, "1 g")], each("Fat", "fat ", "fa", "fat (g)"))
-    == :refused([Culprit { line: 0, gaps: Gaps { value: true } }])
+    == :refused([Culprit { number: 0, id: 1, gaps: Gaps { value: true } }])
 }

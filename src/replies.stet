@@ -1,8 +1,7 @@
 // Encodes each kind of reply. PROTOCOL.md has the layouts.
-import ./catalog { Fact, Ingredient, IngredientId, Name, Value }
+import ./catalog { Catalog, Fact, Ingredient, IngredientId, Name, Value }
 import ./frames { Frame }
 import ./layouts { basis_bytes, quantity_bytes, text_bytes }
-import ./recipes { ResolvedLine }
 import ./requests { Query, Rejection }
 import ./search { Page }
 import ./totals { Basis, Culprit, Gaps, Total }
@@ -61,39 +60,36 @@ pub const recipe_kind: u8 = 0x82
 pub const formula_kind: u8 = 0x84
 
 // There's one result for each nutrient that the request wants.
-pub fn recipe_totals(kind: u8, query: Query, items: [ResolvedLine], results: [Total]) -> Frame {
-  claim is_totals_reply(result, kind, query, items, results)
+pub fn recipe_totals(kind: u8, query: Query, known: Catalog, results: [Total]) -> Frame {
+  claim is_totals_reply(result, kind, query, known, results)
 
   var body: List<u8> = [u8(results.size)]
   for at, total in results {
-    invariant body == big_endian_bytes(results.size, 1) + results_bytes(query, items, results, at)
+    invariant body == big_endian_bytes(results.size, 1) + results_bytes(query, results, at)
 
     put_name(edit body, query.wanted[at].nutrient)
-    put_total(edit body, total, query.wanted[at].unit, query.basis, items)
+    put_total(edit body, total, query.wanted[at].unit, query.basis)
   }
 
-  blamed = blamed_names(items, results)
+  blamed = blamed_names(known, results)
   put_names(edit body, blamed)
   Frame { kind, body }
 }
 
 // An ingredient's name is sent once, however many totals it holds up.
-fn blamed_names(items: [ResolvedLine], results: [Total]) -> Map<IngredientId, Name> {
-  claim are_the_blamed(result, items, results)
+fn blamed_names(known: Catalog, results: [Total]) -> Map<IngredientId, Name> {
+  claim are_the_blamed(result, known, results)
 
   var blamed = Map<IngredientId, Name>()
   for done, total in results {
-    invariant has_only_blamed(blamed, items, results)
+    invariant has_only_blamed(blamed, known, results)
 
     :refused(culprits) = total else continue
     for at, culprit in culprits {
-      invariant has_all_blamed(blamed, items, results[..done])
-      invariant every earlier in culprits[..at] {
-        earlier.line < items.size and blamed.has(items[earlier.line].line.id)
-      }
+      invariant has_all_blamed(blamed, results[..done])
+      invariant every earlier in culprits[..at] { blamed.has(earlier.id) }
 
-      item = items[culprit.line]
-      if not blamed.has(item.line.id) { blamed[item.line.id] = item.ingredient.name }
+      if not blamed.has(culprit.id) { blamed[culprit.id] = known.ingredients[culprit.id].name }
     }
   }
 
@@ -114,19 +110,13 @@ fn put_names(edit out: List<u8>, names: Map<IngredientId, Name>) {
   }
 }
 
-fn put_total(
-  edit out: List<u8>,
-  total: Total,
-  unit: NutrientUnit,
-  basis: Basis,
-  items: [ResolvedLine],
-) {
-  claim out == old out + total_bytes(total, unit, basis, items)
+fn put_total(edit out: List<u8>, total: Total, unit: NutrientUnit, basis: Basis) {
+  claim out == old out + total_bytes(total, unit, basis)
 
   match total {
     :verified_zero => put_amount(edit out, :verified_zero, 0, unit)
     :measured(amount) => put_amount(edit out, :measured, amount, unit)
-    :refused(culprits) => return put_refusal(edit out, culprits, items)
+    :refused(culprits) => return put_refusal(edit out, culprits)
     :too_large => return out.push(Status.too_large.code)
   }
 
@@ -144,21 +134,17 @@ fn put_basis(edit out: List<u8>, basis: Basis) {
   }
 }
 
-fn put_refusal(edit out: List<u8>, culprits: [Culprit], items: [ResolvedLine]) {
-  claim out == old out + refusal_bytes(culprits, items)
+fn put_refusal(edit out: List<u8>, culprits: [Culprit]) {
+  claim out == old out + refusal_bytes(culprits)
 
   out.push(Status.refused.code)
   out.push(u8(culprits.size))
   for at, culprit in culprits {
     invariant out
-      == old out
-        + [3]
-        + big_endian_bytes(culprits.size, 1)
-        + culprits[..at].flat_map(each => culprit_bytes(each, items))
+      == old out + [3] + big_endian_bytes(culprits.size, 1) + culprits[..at].flat_map(culprit_bytes)
 
-    line = items[culprit.line].line
-    out.push(u8(line.number))
-    out.put_be32(line.id)
+    out.push(u8(culprit.number))
+    out.put_be32(culprit.id)
     out.push(gap_bits(culprit.gaps))
   }
 }
@@ -253,28 +239,23 @@ pub spec fn is_totals_reply(
   reply: Frame,
   kind: u8,
   query: Query,
-  items: [ResolvedLine],
+  known: Catalog,
   results: [Total],
 ) -> Bool {
   reply.kind == kind and any names: Map<IngredientId, Name> {
-    are_the_blamed(names, items, results)
+    are_the_blamed(names, known, results)
       and reply.body
         == big_endian_bytes(results.size, 1)
-          + results_bytes(query, items, results, results.size)
+          + results_bytes(query, results, results.size)
           + names_bytes(names)
   }
 }
 
 // Each of the first `count` results is under the name, and in the unit, that was asked for it.
-spec fn results_bytes(
-  query: Query,
-  items: [ResolvedLine],
-  results: [Total],
-  count: Int,
-) -> List<u8> {
+spec fn results_bytes(query: Query, results: [Total], count: Int) -> List<u8> {
   range_list(0, count).flat_map(at => {
     if query.wanted.get(at) is some(wanted) and results.get(at) is some(total) {
-      text_bytes(wanted.nutrient) + total_bytes(total, wanted.unit, query.basis, items)
+      text_bytes(wanted.nutrient) + total_bytes(total, wanted.unit, query.basis)
     } else {
       []
     }
@@ -282,39 +263,27 @@ spec fn results_bytes(
 }
 
 // Every ingredient that a refusal mentions is there, under its own name, and no other is.
-spec fn are_the_blamed(
-  names: Map<IngredientId, Name>,
-  items: [ResolvedLine],
-  results: [Total],
-) -> Bool {
-  has_all_blamed(names, items, results) and has_only_blamed(names, items, results)
+spec fn are_the_blamed(names: Map<IngredientId, Name>, known: Catalog, results: [Total]) -> Bool {
+  has_all_blamed(names, results) and has_only_blamed(names, known, results)
 }
 
-spec fn has_all_blamed(
-  names: Map<IngredientId, Name>,
-  items: [ResolvedLine],
-  results: [Total],
-) -> Bool {
-  every line, item in items {
-    if is_blamed(line, results) { names.has(item.line.id) }
-  }
-}
-
-spec fn has_only_blamed(
-  names: Map<IngredientId, Name>,
-  items: [ResolvedLine],
-  results: [Total],
-) -> Bool {
-  every id, name in names {
-    any line, item in items {
-      is_blamed(line, results) and item.line.id == id and item.ingredient.name == name
+spec fn has_all_blamed(names: Map<IngredientId, Name>, results: [Total]) -> Bool {
+  every total in results {
+    if total is :refused(culprits) {
+      every culprit in culprits { names.has(culprit.id) }
     }
   }
 }
 
-spec fn is_blamed(line: Int, results: [Total]) -> Bool {
+spec fn has_only_blamed(names: Map<IngredientId, Name>, known: Catalog, results: [Total]) -> Bool {
+  every id, name in names {
+    is_blamed(id, results) and known.ingredients.get(id)?.name == name
+  }
+}
+
+spec fn is_blamed(id: IngredientId, results: [Total]) -> Bool {
   any total in results {
-    total is :refused(culprits) and any culprit in culprits { culprit.line == line }
+    total is :refused(culprits) and any culprit in culprits { culprit.id == id }
   }
 }
 
@@ -323,16 +292,11 @@ spec fn names_bytes(names: Map<IngredientId, Name>) -> List<u8> {
     + names.entry_list().flat_map(entry => big_endian_bytes(entry.key, 4) + text_bytes(entry.value))
 }
 
-spec fn total_bytes(
-  total: Total,
-  unit: NutrientUnit,
-  basis: Basis,
-  items: [ResolvedLine],
-) -> List<u8> {
+spec fn total_bytes(total: Total, unit: NutrientUnit, basis: Basis) -> List<u8> {
   match total {
     :verified_zero => amount_bytes(1, 0, unit) + basis_bytes(basis)
     :measured(amount) => amount_bytes(2, amount, unit) + basis_bytes(basis)
-    :refused(culprits) => refusal_bytes(culprits, items)
+    :refused(culprits) => refusal_bytes(culprits)
     :too_large => [4]
   }
 }
@@ -356,15 +320,12 @@ spec fn amount_bytes(status: u8, millionths: Int, unit: NutrientUnit) -> List<u8
   [status] + big_endian_bytes(millionths, 8) + [unit.code]
 }
 
-spec fn refusal_bytes(culprits: [Culprit], items: [ResolvedLine]) -> List<u8> {
-  [3] + big_endian_bytes(culprits.size, 1) + culprits.flat_map(each => culprit_bytes(each, items))
+spec fn refusal_bytes(culprits: [Culprit]) -> List<u8> {
+  [3] + big_endian_bytes(culprits.size, 1) + culprits.flat_map(culprit_bytes)
 }
 
-spec fn culprit_bytes(culprit: Culprit, items: [ResolvedLine]) -> List<u8> {
-  item = items.get(culprit.line) else return []
-  big_endian_bytes(item.line.number, 1)
-    + big_endian_bytes(item.line.id, 4)
-    + [gaps_byte(culprit.gaps)]
+spec fn culprit_bytes(culprit: Culprit) -> List<u8> {
+  big_endian_bytes(culprit.number, 1) + big_endian_bytes(culprit.id, 4) + [gaps_byte(culprit.gaps)]
 }
 
 spec fn gaps_byte(gaps: Gaps) -> u8 {

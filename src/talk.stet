@@ -129,7 +129,7 @@ fn answer_recipe(kind: u8, known: Catalog, recipe: Recipe, query: Query) -> Fram
     return replies.rejected(:no_such_ingredient, missing.ids)
   }
 
-  replies.recipe_totals(kind, query, items, total_nutrients(known, items, recipe.divisor, query))
+  replies.recipe_totals(kind, query, known, total_nutrients(known, items, recipe.divisor, query))
 }
 
 fn total_nutrients(known: Catalog, items: [ResolvedLine], divisor: Nat, query: Query) -> List<Total>
@@ -193,7 +193,7 @@ spec fn answers_recipe(
   any items: List<ResolvedLine> {
     recipes.are_resolved(items, recipe.lines, known) and any results: List<Total> {
       are_totals_of(results, known, items, recipe.divisor, query)
-        and replies.is_totals_reply(reply, kind, query, items, results)
+        and replies.is_totals_reply(reply, kind, query, known, results)
     }
   }
 }

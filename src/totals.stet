@@ -1,6 +1,6 @@
 // Totals one nutrient over a recipe, or says which lines prevent that.
 import big { Nat }
-import ./catalog { Fact, Value, Weights }
+import ./catalog { Fact, IngredientId, Value, Weights }
 import ./conversion
 import ./fraction { Fraction }
 import ./units { NutrientUnit, Quantity }
@@ -8,8 +8,10 @@ import ./units { NutrientUnit, Quantity }
 // One line of a recipe, with what's known of the nutrient in its ingredient. The top of
 // recipes.stet says how it's made.
 pub data NutrientLine {
+  number: Size,
+  id: IngredientId,
   used: Quantity,
-  multiplier: Nat = fraction.one,
+  multiplier: Nat,
   weights: Weights,
   fact: Fact,
 }
@@ -22,8 +24,8 @@ pub data Gaps {
   matching_unit: Bool = false,
 }
 
-// `line` is a position among the lines, counted from 0.
-pub data Culprit { line: Size, gaps: Gaps }
+// A line as a refusal names it, by its number in the request.
+pub data Culprit { number: Size, id: IngredientId, gaps: Gaps }
 
 // The amount of food that a total describes.
 pub type Basis = whole_recipe | portion(Portion)
@@ -38,12 +40,7 @@ pub type Total =
   | too_large
 
 // Each line counts `multiplier` times, and their sum is divided by `divisor`.
-pub fn total(
-  lines: [NutrientLine],
-  unit: NutrientUnit,
-  basis: Basis = :whole_recipe,
-  divisor: Nat = fraction.one,
-) -> Total {
+pub fn total(lines: [NutrientLine], unit: NutrientUnit, basis: Basis, divisor: Nat) -> Total {
   require not lines.is_empty() and not divisor.is_zero()
 
   // An unknown never ends up in a total.
@@ -59,7 +56,9 @@ pub fn total(
   claim if result is :refused(culprits) {
     every culprit in culprits {
       if culprit.gaps.serving_weight or culprit.gaps.density {
-        lines.get(culprit.line)?.fact is some(:known(Value { amount: :measured(_), .. }))
+        any line in lines {
+          line.number == culprit.number and line.fact is :known(Value { amount: :measured(_), .. })
+        }
       }
     }
   }
@@ -86,9 +85,11 @@ fn find_culprits(lines: [NutrientLine], unit: NutrientUnit) -> List<Culprit> {
   claim blames_exactly(result, lines, unit)
 
   var culprits = List<Culprit>()
-  for at, line in lines {
+  for line in lines {
     gaps = line.gaps(unit)
-    if gaps != Gaps {} { culprits.push(Culprit { line: at, gaps }) }
+    if gaps != Gaps {} {
+      culprits.push(Culprit { number: line.number, id: line.id, gaps })
+    }
   }
 
   culprits
@@ -199,15 +200,11 @@ spec fn is_verified_zero(line: NutrientLine) -> Bool {
 
 // Every line that can't be used is named, once and in order, with just what it lacks. No other is.
 pub spec fn blames_exactly(culprits: [Culprit], lines: [NutrientLine], unit: NutrientUnit) -> Bool {
-  (every at, line in lines {
-    is_usable(line, unit) or culprits.any(culprit => culprit.line == at)
-  })
-    and (every culprit in culprits {
-      culprit.line < lines.size
-        and not is_usable(lines[culprit.line], unit)
-        and culprit.gaps == what_is_lacking(lines[culprit.line], unit)
-    })
-    and every at in 1..culprits.size { culprits[at - 1].line < culprits[at].line }
+  culprits == lines.filter(line => not is_usable(line, unit)).map(line => culprit_for(line, unit))
+}
+
+spec fn culprit_for(line: NutrientLine, unit: NutrientUnit) -> Culprit {
+  Culprit { number: line.number, id: line.id, gaps: what_is_lacking(line, unit) }
 }
 
 // Two amounts of food are weighed only for a measured value, and if they're of different kinds.
