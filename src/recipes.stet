@@ -39,6 +39,58 @@ pub fn Recipe.new(lines: [IngredientLine]) -> Recipe {
   }
 }
 
+pub data ResolvedLine { scaled: read ScaledLine, ingredient: read Ingredient }
+
+// A recipe whose ingredients were all found in `known`.
+pub data ResolvedRecipe { known: read Catalog, lines: List<ResolvedLine>, divisor: read Nat }
+
+// Each id is listed once, in the recipe's order.
+pub data MissingIngredients { ids: List<IngredientId> }
+
+pub fn resolve(known: Catalog, recipe: Recipe) -> ResolvedRecipe fails MissingIngredients {
+  claim succeeds == every line in recipe.lines { known.ingredients.has(line.id) }
+  claim if succeeds { is_resolved(result, recipe, known) }
+  claim if fails problem { are_the_missing(problem.ids, recipe.lines, known) }
+
+  var lines = List<ResolvedLine>(), missing = List<IngredientId>()
+  for at, scaled in recipe.lines {
+    invariant if missing.is_empty() { are_resolved(lines, recipe.lines[..at], known) }
+
+    match known.ingredients.get(scaled.id) {
+      some(ingredient) => lines.push(ResolvedLine { scaled, ingredient })
+      none => missing.push_unique(scaled.id)
+    }
+  }
+
+  if not missing.is_empty() { fail MissingIngredients { ids: missing } }
+  ResolvedRecipe { known, lines, divisor: recipe.divisor }
+}
+
+// A nutrient that the operator's file doesn't have is unknown in every ingredient.
+pub fn ResolvedRecipe.total(self, nutrient: Str, unit: NutrientUnit, basis: Basis) -> Total {
+  // There's a total only if the catalog has this nutrient's value for every ingredient.
+  claim result is :refused(_) or any at, name in @known.nutrients {
+    name == nutrient and every line in @lines { line.ingredient.facts.get(at) is some(:known(_)) }
+  }
+
+  // It's the right total or refusal for these lines, with their own amounts, weights and values.
+  claim is_total_of(result, self, nutrient, unit, basis)
+
+  column = @known.nutrients.find_where(name => name == nutrient)
+  lines = @lines.map(line => NutrientLine {
+    number: line.scaled.number,
+    id: line.scaled.id,
+    used: line.scaled.used,
+    multiplier: line.scaled.multiplier,
+    weights: line.ingredient.weights,
+    fact: if column is some(at) { line.ingredient.facts[at] } else { Fact.unknown },
+  })
+
+  totals.total(lines, unit, basis, @divisor)
+}
+
+// ## The rules that the claims state
+
 pub spec fn is_unscaled(recipe: Recipe, lines: [IngredientLine]) -> Bool {
   recipe.divisor.value() == 1
     and recipe.lines.size == lines.size
@@ -50,37 +102,18 @@ pub spec fn is_unscaled(recipe: Recipe, lines: [IngredientLine]) -> Bool {
     }
 }
 
-pub data ResolvedLine { line: read ScaledLine, ingredient: read Ingredient }
-
-// Each id is listed once, in the recipe's order.
-pub data MissingIngredients { ids: List<IngredientId> }
-
-pub fn resolve(known: Catalog, lines: [ScaledLine]) -> List<ResolvedLine> fails MissingIngredients {
-  claim succeeds == every line in lines { known.ingredients.has(line.id) }
-
-  // No line is dropped, or given another's ingredient.
-  claim if succeeds { are_resolved(result, lines, known) }
-  claim if fails problem { are_the_missing(problem.ids, lines, known) }
-
-  var items = List<ResolvedLine>(), missing = List<IngredientId>()
-  for at, line in lines {
-    invariant if missing.is_empty() { are_resolved(items, lines[..at], known) }
-
-    match known.ingredients.get(line.id) {
-      some(ingredient) => items.push(ResolvedLine { line, ingredient })
-      none => missing.push_unique(line.id)
-    }
-  }
-
-  if not missing.is_empty() { fail MissingIngredients { ids: missing } }
-  items
+// No line is dropped, or given another's ingredient.
+pub spec fn is_resolved(resolved: ResolvedRecipe, recipe: Recipe, known: Catalog) -> Bool {
+  identical(resolved.known, known)
+    and resolved.divisor == recipe.divisor
+    and are_resolved(resolved.lines, recipe.lines, known)
 }
 
-pub spec fn are_resolved(items: [ResolvedLine], lines: [ScaledLine], known: Catalog) -> Bool {
-  items.size == lines.size and every at, line in lines {
-    items[at].line == line
+spec fn are_resolved(resolved: [ResolvedLine], lines: [ScaledLine], known: Catalog) -> Bool {
+  resolved.size == lines.size and every at, line in lines {
+    resolved[at].scaled == line
       and known.ingredients.get(line.id) is some(ingredient)
-      and items[at].ingredient == ingredient
+      and resolved[at].ingredient == ingredient
   }
 }
 
@@ -90,63 +123,24 @@ pub spec fn are_the_missing(ids: [IngredientId], lines: [ScaledLine], known: Cat
   }
 }
 
-// A nutrient that the operator's file doesn't have is unknown in every ingredient.
-pub fn total(
-  known: Catalog,
-  items: [ResolvedLine],
-  divisor: Nat,
-  nutrient: Str,
-  unit: NutrientUnit,
-  basis: Basis,
-) -> Total {
-  // There's a total only if the catalog has this nutrient's value for every ingredient.
-  claim result is :refused(_) or any at, name in known.nutrients {
-    name == nutrient and every item in items { item.ingredient.facts.get(at) is some(:known(_)) }
-  }
-
-  // It's the right total or refusal for these lines, with their own amounts, weights and values.
-  claim is_total_of(result, known, items, divisor, nutrient, unit, basis)
-
-  column = known.nutrients.find_where(name => name == nutrient)
-  parts = items.map(item => NutrientLine {
-    number: item.line.number,
-    id: item.line.id,
-    used: item.line.used,
-    multiplier: item.line.multiplier,
-    weights: item.ingredient.weights,
-    fact: if column is some(at) { item.ingredient.facts[at] } else { Fact.unknown },
-  })
-
-  totals.total(parts, unit, basis, divisor)
-}
-
-// ## The rules that the claims state
-
 pub spec fn is_total_of(
   answer: Total,
-  known: Catalog,
-  items: [ResolvedLine],
-  divisor: Nat,
+  recipe: ResolvedRecipe,
   nutrient: Str,
   unit: NutrientUnit,
   basis: Basis,
 ) -> Bool {
-  totals.is_total_of(
-    answer,
-    items.map(item => part_for(item, known, nutrient)),
-    unit,
-    basis,
-    divisor,
-  )
+  lines = recipe.lines.map(line => line_for(line, recipe.known, nutrient))
+  totals.is_total_of(answer, lines, unit, basis, recipe.divisor)
 }
 
-spec fn part_for(item: ResolvedLine, known: Catalog, nutrient: Str) -> NutrientLine {
+spec fn line_for(line: ResolvedLine, known: Catalog, nutrient: Str) -> NutrientLine {
   NutrientLine {
-    number: item.line.number,
-    id: item.line.id,
-    used: item.line.used,
-    multiplier: item.line.multiplier,
-    weights: item.ingredient.weights,
-    fact: known.fact(item.ingredient, nutrient),
+    number: line.scaled.number,
+    id: line.scaled.id,
+    used: line.scaled.used,
+    multiplier: line.scaled.multiplier,
+    weights: line.ingredient.weights,
+    fact: known.fact(line.ingredient, nutrient),
   }
 }

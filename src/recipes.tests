@@ -13,8 +13,7 @@ const pantry = """
 fn total_of(recipe: [(IngredientId, Str)], nutrient: Str) -> Total {
   known = facts_file.parse(pantry)
   lines = recipe.map(((id, used)) => IngredientLine { id, used: quantity(used) })
-  whole = Recipe(lines)
-  total(known, resolve(known, whole.lines), whole.divisor, nutrient, :gram, :whole_recipe)
+  resolve(known, Recipe(lines)).total(nutrient, :gram, :whole_recipe)
 }
 
 test "each line has its own amount, weights and value" {

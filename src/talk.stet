@@ -1,12 +1,11 @@
 // Handles one connection: it reads each request whole, and only then works out the reply.
-import big { Nat }
 import net
 import tasks
 import server/listener
 import ./catalog { Catalog, IngredientId }
 import ./formulas { Formula }
 import ./frames { Frame }
-import ./recipes { ResolvedLine, IngredientLine, Recipe }
+import ./recipes { ResolvedRecipe, IngredientLine, Recipe }
 import ./replies
 import ./requests { Query }
 import ./search
@@ -125,21 +124,20 @@ fn answer(known: Catalog, frame: Frame) -> Frame uses tasks {
 fn answer_recipe(kind: u8, known: Catalog, recipe: Recipe, query: Query) -> Frame uses tasks {
   claim if succeeds { answers_recipe(result, kind, known, recipe, query) }
 
-  items = recipes.resolve(known, recipe.lines) catch missing {
+  resolved = recipes.resolve(known, recipe) catch missing {
     return replies.rejected(:no_such_ingredient, missing.ids)
   }
 
-  replies.recipe_totals(kind, query, known, total_nutrients(known, items, recipe.divisor, query))
+  replies.recipe_totals(kind, query, known, total_nutrients(resolved, query))
 }
 
-fn total_nutrients(known: Catalog, items: [ResolvedLine], divisor: Nat, query: Query) -> List<Total>
-    uses tasks {
-  claim if succeeds { are_totals_of(result, known, items, divisor, query) }
+fn total_nutrients(recipe: ResolvedRecipe, query: Query) -> List<Total> uses tasks {
+  claim if succeeds { are_totals_of(result, recipe, query) }
 
   query.wanted.map(wanted => {
     // The hardest request takes half a second, and there may be thousands in hand.
     if not wait_for_turn() { fail listener.EndReason.draining }
-    recipes.total(known, items, divisor, wanted.nutrient, wanted.unit, query.basis)
+    recipe.total(wanted.nutrient, wanted.unit, query.basis)
   })
 }
 
@@ -190,31 +188,17 @@ spec fn answers_recipe(
     }
   }
 
-  any items: List<ResolvedLine> {
-    recipes.are_resolved(items, recipe.lines, known) and any results: List<Total> {
-      are_totals_of(results, known, items, recipe.divisor, query)
+  any resolved: ResolvedRecipe {
+    recipes.is_resolved(resolved, recipe, known) and any results: List<Total> {
+      are_totals_of(results, resolved, query)
         and replies.is_totals_reply(reply, kind, query, known, results)
     }
   }
 }
 
 // There's one result for each nutrient that was asked for, in its unit and on the request's basis.
-spec fn are_totals_of(
-  results: [Total],
-  known: Catalog,
-  items: [ResolvedLine],
-  divisor: Nat,
-  query: Query,
-) -> Bool {
+spec fn are_totals_of(results: [Total], recipe: ResolvedRecipe, query: Query) -> Bool {
   results.size == query.wanted.size and every at, wanted in query.wanted {
-    recipes.is_total_of(
-      results[at],
-      known,
-      items,
-      divisor,
-      wanted.nutrient,
-      wanted.unit,
-      query.basis,
-    )
+    recipes.is_total_of(results[at], recipe, wanted.nutrient, wanted.unit, query.basis)
   }
 }
