@@ -1,4 +1,6 @@
 // Reads the operator's CSV file, which README.md describes. Any mistake rejects the whole file.
+part facts_file/encoding, facts_file/rows
+
 import csv
 import unicode
 import ./catalog { Amount, Catalog, Fact, Ingredient, IngredientId, Name, Value, Weights }
@@ -28,55 +30,8 @@ pub Mistake is Shown {
   fn text(self) -> LogLine { "line {@line}, column {@column}: {@problem.advice}" }
 }
 
-pub data LooksLikeUtf16 {}
-
-pub LooksLikeUtf16 is Shown {
-  fn text(self) -> LogLine { "the file looks like UTF-16, and must be saved as UTF-8" }
-}
-
-pub data CutShort { last_line: Int }
-
-pub CutShort is Shown {
-  fn text(self) -> LogLine {
-    "line {@last_line}: the file may have been cut short. If it's whole, add a line break at its end"
-  }
-}
-
-// `line` is where the cell begins.
-pub data LineBreakInCell { line: Int }
-
-pub LineBreakInCell is Shown {
-  fn text(self) -> LogLine {
-    "line {@line}: a cell has a line break in it. Look for a stray quote, or a place where a CR isn't followed by an LF"
-  }
-}
-
 // `position` counts all of the file's columns, from 0.
 data NutrientColumn { position: Size, heading: Text, name: Name, unit: NutrientUnit }
-
-// Returns the text of a file whose last line is finished. Unlike `io.read_text`, this says on what
-// line a file stops being UTF-8.
-pub fn decode(bytes: [u8]) -> Str {
-  claim succeeds == (is_utf8(bytes) and bytes.last() == '\n')
-  claim if succeeds { result.bytes == bytes }
-
-  // The operator gets the advice that fits the file, and never a guess at its encoding.
-  spec is_utf16 = bytes is [0xff, 0xfe, ..] | [0xfe, 0xff, ..]
-  claim (fails LooksLikeUtf16) == is_utf16
-  claim (fails CutShort) == (not is_utf16 and bytes.last() != '\n')
-
-  if bytes.be16(0) is some(0xfffe | 0xfeff) { fail LooksLikeUtf16 {} }
-
-  // This comes before the check for UTF-8, since a cut may also split a character.
-  if not bytes.ends_with("\n") { fail CutShort { last_line: line_after(bytes) } }
-  bytes.utf8() else {
-    at = bytes.find_invalid_utf8() else panic("the bytes aren't UTF-8")
-    fail csv.ParseError { line: line_after(bytes[..at]), kind: :invalid_utf8 }
-  }
-}
-
-// The number of the line that the next byte would be on.
-fn line_after(bytes: [u8]) -> Size { bytes.count(byte => byte == '\n') + 1 }
 
 pub fn parse(text: Str) -> Catalog {
   claim if succeeds and csv.rows(text, ',') returns cells { spells_catalog(cells, result) }
@@ -125,41 +80,6 @@ pub fn parse(text: Str) -> Catalog {
   }
 
   known
-}
-
-fn read_header(text: Str) -> csv.Reader {
-  rows = csv.named_reader(text, ',') catch error { refuse_invalid_csv(text, error) }
-  refuse_line_breaks(rows.names, rows.line)
-  rows
-}
-
-// Returns false if `text` has no more rows.
-fn read_row(edit rows: csv.Reader, text: Str) -> Bool {
-  has_row = rows.next() catch error { refuse_invalid_csv(text, error) }
-  if has_row { refuse_line_breaks(rows.row, rows.line) }
-  has_row
-}
-
-// CSV allows them between quotes, but then two stray quotes would join rows. A row's first cell
-// that has one always begins on the row's own `line`.
-fn refuse_line_breaks(row: [Text], line: Int) {
-  claim succeeds == is_on_one_line(row)
-
-  if row.any(cell => cell.bytes.any(byte => byte is '\n' | '\r')) { fail LineBreakInCell { line } }
-}
-
-// After a stray quote, the reader may go on for many lines before it finds anything wrong.
-fn refuse_invalid_csv(text: Str, error: csv.ParseError) -> never {
-  for at, line in text.lines().first_items(error.line) {
-    if line.has('\r') or leaves_quote_open(line) { fail LineBreakInCell { line: at + 1 } }
-  }
-
-  fail error
-}
-
-fn leaves_quote_open(line: Str) -> Bool {
-  _ = csv.rows(line, ',') catch error { return error.kind is :unclosed_quote }
-  false
 }
 
 fn nutrient_columns(headings: [Text], line: Int) -> List<NutrientColumn> {
@@ -328,12 +248,6 @@ fn parse_unit(symbol: Str, column_unit: NutrientUnit) -> NutrientUnit {
 spec fn spells_catalog(rows: [List<Text>], known: Catalog) -> Bool {
   rows.size > 0 and any columns: List<NutrientColumn> {
     are_columns_of(columns, rows[0]) and has_rows(known, rows[0], rows[1..], columns)
-  }
-}
-
-spec fn is_on_one_line(row: [Text]) -> Bool {
-  every cell in row {
-    every byte in cell.bytes { byte != '\n' and byte != '\r' }
   }
 }
 
