@@ -4,6 +4,7 @@ part facts_file/rows
 part facts_file/mistakes
 part facts_file/headings
 part facts_file/cells
+part proofs/facts_file
 
 import csv
 import unicode
@@ -24,30 +25,11 @@ pub fn parse(text: Str) -> Catalog {
   var rows = read_header(text)
   columns = nutrient_columns(rows.names, rows.line)
   var known = Catalog.new(columns.map(column => column.name))
-
-  // The proof follows the reader through the file: it has read the header, and then one row for
-  // each ingredient so far.
-  spec all_rows = csv.table_of(csv.without_bom(text, true), ',')
-  spec limit = rows.max_cells
-  spec headings = rows.names
-  prove headings.size > 0
-  prove all_rows.size > 0 and all_rows[1..] == csv.table_of(rows.remaining(), ',')
-  prove if csv.rows(text, ',') returns cells { cells[0] == headings }
+  spec start = rows
   while read_row(edit rows, text) {
-    invariant rows.names == headings and not rows.is_exact() and rows.separator_byte() == ','
-    invariant if csv.is_table(rows.remaining(), ',', rows.max_cells) {
-      csv.is_table(csv.without_bom(text, true), ',', rows.max_cells)
-    }
-
-    invariant rows.max_cells == limit
-    invariant known.ingredients.size < all_rows.size
-      and all_rows[known.ingredients.size + 1..] == csv.table_of(rows.remaining(), ',')
+    invariant has_read(rows, start, text, known.ingredients.size)
     invariant if csv.rows(text, ',') returns cells {
-      has_rows(known, headings, cells[1..known.ingredients.size + 1], columns)
-    }
-
-    invariant if csv.rows(text, ',') returns cells {
-      every row in cells[..known.ingredients.size + 1] { is_on_one_line(row) }
+      is_loaded_so_far(known, start.names, cells, columns)
     }
 
     prove if csv.rows(text, ',') returns cells { cells.get(known.ingredients.size + 1) == rows.row }
