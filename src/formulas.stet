@@ -38,9 +38,12 @@ fn has_use(lines: [FormulaLine], number: Int) -> Bool {
 // many batches of its own stage are made, and the divisor is how many of the product.
 pub fn Formula.flatten(self) -> Recipe {
   proved require is_valid(self)
+
+  // This is the whole contract.
   claim is_flattened(result, self)
 
-  // No ingredient drops off the label, however deep it lies.
+  // These cross-checks would catch a slip in `is_flattened`. No ingredient drops off the label,
+  // however deep it lies.
   claim every line in @product { is_counted(line, result) }
   claim every preparation in @preparations {
     every line in preparation.lines { is_counted(line, result) }

@@ -68,13 +68,14 @@ pub fn resolve(known: Catalog, recipe: Recipe) -> ResolvedRecipe fails MissingIn
 
 // A nutrient that the operator's file doesn't have is unknown in every ingredient.
 pub fn ResolvedRecipe.total(self, nutrient: Str, unit: NutrientUnit, basis: Basis) -> Total {
-  // There's a total only if the catalog has this nutrient's value for every ingredient.
+  // This is the whole contract: each line counts with its own amount, weights and value.
+  claim is_total_of(result, self, nutrient, unit, basis)
+
+  // This cross-check would catch a slip in `Catalog.fact` or `line_for`. There's a total only if
+  // the catalog has this nutrient's value for every ingredient.
   claim result is :refused(_) or any at, name in @known.nutrients {
     name == nutrient and every line in @lines { line.ingredient.facts.get(at) is some(:known(_)) }
   }
-
-  // It's the right total or refusal for these lines, with their own amounts, weights and values.
-  claim is_total_of(result, self, nutrient, unit, basis)
 
   column = @known.nutrients.find_where(name => name == nutrient)
   lines = @lines.map(line => NutrientLine {

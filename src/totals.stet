@@ -1,4 +1,6 @@
 // Totals one nutrient over a recipe, or says which lines prevent that.
+part proofs/totals
+
 import big { Nat }
 import ./catalog { Fact, IngredientId, Value, Weights }
 import ./conversion
@@ -43,9 +45,14 @@ pub type Total =
 pub fn total(lines: [NutrientLine], unit: NutrientUnit, basis: Basis, divisor: Nat) -> Total {
   require not lines.is_empty() and not divisor.is_zero()
 
+  // This is the whole contract.
+  claim is_total_of(result, lines, unit, basis, divisor)
+
+  // The other three are cross-checks. They follow from the contract but use none of its spec
+  // functions, so they would catch a slip that those shared with the code.
+  //
   // An unknown never ends up in a total.
   claim if lines.any(line => line.fact is :unknown) { result is :refused(_) }
-  claim is_total_of(result, lines, unit, basis, divisor)
 
   // Nobody is told that a food is free of a nutrient that it has a trace of.
   claim if lines.any(line => line.fact is :known(Value { amount: :trace, .. })) {
@@ -219,33 +226,6 @@ spec fn what_is_lacking(line: NutrientLine, unit: NutrientUnit) -> Gaps {
     density: is_weighed and (used is :volume or basis is :volume) and line.weights.density is none,
     matching_unit: value.unit.dimension != unit.dimension,
   }
-}
-
-// Nobody is sent to look for a figure that the file has, or that wouldn't help, and nobody who
-// finds all that a refusal asks for is refused again. `weights` and `other_unit` are a second try.
-pub proof fn reasons_are_worth_acting_on(
-  line: NutrientLine,
-  unit: NutrientUnit,
-  weights: Weights,
-  other_unit: NutrientUnit,
-) {
-  spec gaps = line.gaps(unit)
-  claim gaps.value == (line.fact is :unknown)
-  claim if gaps.serving_weight { line.weights.serving is none }
-  claim if gaps.density { line.weights.density is none }
-  claim if line.fact is :known(value) and keeps_figures(line.weights, weights) {
-    is_usable(NutrientLine { ..line, weights }, other_unit)
-      == ((not gaps.serving_weight or weights.serving is not none)
-        and (not gaps.density or weights.density is not none)
-        and other_unit.dimension == value.unit.dimension)
-  }
-
-  claim if gaps.matching_unit { not is_usable(NutrientLine { ..line, weights }, unit) }
-}
-
-spec fn keeps_figures(earlier: Weights, later: Weights) -> Bool {
-  (earlier.serving is none or later.serving == earlier.serving)
-    and (earlier.density is none or later.density == earlier.density)
 }
 
 spec data Ratio { top: Int, bottom: Int }

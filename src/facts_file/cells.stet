@@ -23,15 +23,17 @@ fn parse_weight(cell: Str) -> Millionths? {
 
 // A cell has its column's unit and its row's basis, unless it gives its own.
 fn parse_fact(cell: Str, column_unit: NutrientUnit, row_basis: Quantity) -> Fact {
-  // A cell that says nothing never becomes a value, and nor does a plain 0.
-  claim if cell == "" or cell == "unknown" { succeeds and result is :unknown }
-  claim if cell == "0" { fails }
-
-  // A cell is read as just what it says, and one that README.md allows is never refused.
+  // These two are the whole contract. A cell is read as just what it says, and one that README.md
+  // allows is never refused.
   claim if succeeds { spells_fact(cell, result, column_unit, row_basis) }
   claim every fact: Fact {
     if spells_fact(cell, fact, column_unit, row_basis) { succeeds }
   }
+
+  // These cross-checks would catch a slip in `spells_fact`. A cell that says nothing never becomes
+  // a value, and nor does a plain 0.
+  claim if cell == "" or cell == "unknown" { succeeds and result is :unknown }
+  claim if cell == "0" { fails }
 
   if is_unknown(cell) { return :unknown }
   (value, own_basis) = cell.cut_text(" per ")
