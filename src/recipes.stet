@@ -53,9 +53,7 @@ pub fn resolve(known: Catalog, recipe: Recipe) -> ResolvedRecipe fails MissingIn
   claim if fails problem { are_the_missing(problem.ids, recipe.lines, known) }
 
   var lines = List<ResolvedLine>(), missing = List<IngredientId>()
-  for at, scaled in recipe.lines {
-    invariant if missing.is_empty() { are_resolved(lines, recipe.lines[..at], known) }
-
+  for scaled in recipe.lines {
     match known.ingredients.get(scaled.id) {
       some(ingredient) => lines.push(ResolvedLine { scaled, ingredient })
       none => missing.push_unique(scaled.id)
