@@ -13,7 +13,7 @@ pub data NutrientLine {
   number: Size,
   id: IngredientId,
   used: Quantity,
-  multiplier: Nat,
+  multiplier: read Nat,
   weights: Weights,
   fact: Fact,
 }
